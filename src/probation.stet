@@ -1,0 +1,55 @@
+// Counts the sightings of newcomers by their fingerprints, in four bytes each.
+//
+// Each bucket is a Misra-Gries summary: a newcomer that finds it full isn't stored, but takes one
+// from each count there. So rare identifiers wear each other out, and a count falls short by at
+// most a ninth of its bucket's sightings. Replacing the lowest count instead would let two frequent
+// identifiers push each other out forever.
+import ./hashing { Hash }
+import ./slots { bucket_size, matching }
+
+// A slot whose count is 0 is vacant, whatever its fingerprint.
+type Bucket {
+  fingerprints: [u16; bucket_size] = [0; bucket_size],
+  counts: [u16; bucket_size] = [0; bucket_size],
+}
+
+pub type Probation { buckets: List<Bucket> } where buckets.size > 0
+
+pub fn Probation.new(capacity: Size) -> Probation {
+  require capacity > 0
+
+  Probation { buckets: List.filled(capacity.ceil_div(bucket_size), Bucket {}) }
+}
+
+pub inline fn Probation.prefetch(self, hash: Hash) { @buckets.prefetch(hash.pick(@buckets.size)) }
+
+// Counts a sighting, and returns the new count. That's 0 if the bucket was full.
+pub inline fn Probation.record(edit self, hash: Hash) -> u16 {
+  edit bucket = @buckets[hash.pick(@buckets.size)]
+  own = matching(bucket.fingerprints, hash.fingerprint())
+  vacant = matching(bucket.counts, 0)
+  usable = if own != 0 { own } else { vacant }
+  if usable == 0 {
+    for slot in 0..bucket_size { bucket.counts[slot] -= 1 }
+    return 0
+  }
+
+  slot = usable.trailing_zeros()
+  bucket.fingerprints[slot] = hash.fingerprint()
+
+  // A counter stops at its highest value, which can only make a newcomer look weaker than it is.
+  bucket.counts[slot] = bucket.counts[slot].saturating_add(1)
+  bucket.counts[slot]
+}
+
+pub inline fn Probation.count(self, hash: Hash) -> u16 {
+  bucket = @buckets[hash.pick(@buckets.size)]
+  own = matching(bucket.fingerprints, hash.fingerprint())
+  if own == 0 { 0 } else { bucket.counts[own.trailing_zeros()] }
+}
+
+pub fn Probation.forget(edit self, hash: Hash) {
+  edit bucket = @buckets[hash.pick(@buckets.size)]
+  own = matching(bucket.fingerprints, hash.fingerprint())
+  if own != 0 { bucket.counts[own.trailing_zeros()] = 0 }
+}
