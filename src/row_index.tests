@@ -1,0 +1,53 @@
+const capacity = 24
+
+type TestRow = u32 where it < capacity
+
+// These hashes all belong in the last two buckets, so entries overflow and wrap around. Each
+// appears twice, so that two rows share a fingerprint.
+fn crowded_hashes(index: RowIndex) -> List<Hash> {
+  crowded = List
+    .filled_by(200, id => Hash(u64(id), 0))
+    .filter(hash => index.home(hash) >= index.buckets.size - 2)
+  List.filled_by(capacity, row => crowded[row / 2])
+}
+
+test "a crowded index finds just the rows that are in it" (toggles: List<TestRow>) {
+  var index = RowIndex(capacity), is_present = [true; capacity]
+  hashes = crowded_hashes(index)
+  for row, hash in hashes { index.insert(hash, u32(row)) }
+
+  for toggled in toggles {
+    if is_present[toggled] {
+      index.remove(hashes[toggled], toggled)
+    } else {
+      index.insert(hashes[toggled], toggled)
+    }
+
+    is_present[toggled] = not is_present[toggled]
+    for row, hash in hashes {
+      expect (index.find(hash, found => found == row) is not none) == is_present[row]
+      if is_present[row] { expect index.guess(hash).is_possible }
+    }
+  }
+}
+
+test "removals leave nothing behind to slow a search" {
+  var index = RowIndex(capacity)
+  hashes = crowded_hashes(index)
+  for row, hash in hashes { index.insert(hash, u32(row)) }
+  expect index.buckets[index.buckets.size - 1].overflowed > 0
+
+  for row, hash in hashes { index.remove(hash, u32(row)) }
+  expect index.buckets.all(bucket => bucket.overflowed == 0)
+  expect hashes.all(hash => not index.guess(hash).is_possible)
+}
+
+test "nearly every guess in a full index is right" {
+  var index = RowIndex(3000)
+  hashes = List.filled_by(6000, id => Hash(u64(id), 0))
+  rows = List.filled_by(3000, row => u32(row))
+  for row in rows { index.insert(hashes[row], row) }
+
+  expect rows.count(row => index.guess(hashes[row]).row != row) < 30
+  expect hashes[3000..].count(hash => index.guess(hash).is_possible) < 30
+}
