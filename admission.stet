@@ -4,7 +4,8 @@
 pub module
 
 import ./src/hashing { Hash }
-import ./src/private_rows { PrivateRows, Resident }
+import ./src/open_batches { OpenBatches }
+import ./src/private_rows { Placement, PrivateRows, Resident }
 import ./src/probation { Probation }
 import ./src/row_index { RowIndex }
 
@@ -38,18 +39,21 @@ pub fn Settings.new(private_rows: RowCount, shared_rows: RowCount) -> Settings {
 // Says that a private row now belongs to `id`, so its weights have to start afresh.
 pub data Reset { row: u32, id: u64 }
 
-pub type Batch {
+// A batch's rows are in use until it's passed to `finish`, on the table that it came from.
+pub unique type Batch {
   // The row of each identifier, in the order that they were given.
   pub readonly rows: List<u32>,
   // The rows to reset before training on this batch. No row is listed twice.
   pub readonly resets: List<Reset>,
-}
+  number: Size,
+} must finish
 
 pub type Table {
   pub readonly settings: Settings,
   probation: Probation,
   index: RowIndex,
   private_rows: PrivateRows,
+  batches: OpenBatches,
 }
 
 pub fn Table.new(settings: Settings) -> Table {
@@ -58,6 +62,7 @@ pub fn Table.new(settings: Settings) -> Table {
     probation: Probation(settings.probation_slots),
     index: RowIndex(settings.private_rows),
     private_rows: PrivateRows(settings.private_rows),
+    batches: OpenBatches(),
   }
 }
 
@@ -78,12 +83,16 @@ pub fn Table.private_row(self, id: u64) -> u32? {
 // Returns the row that the identifier uses whenever it has no private one.
 pub fn Table.shared_row(self, id: u64) -> u32 { @shared_row_for(@hash(id)) }
 
-// Counts a batch of identifiers, admits those that have earned it, and returns their rows.
+// Counts a batch of identifiers, admits those that have earned it, and returns their rows. Several
+// batches may be open at once.
 pub fn Table.look_up(edit self, ids: [u64]) -> Batch {
+  number = @batches.open()
   var rows = @peek(ids)
-  positions = @count_residents(rows)
+
+  // The residents come first, so that no newcomer can displace one that appears later in the batch.
+  positions = @count_residents(rows, number)
   newcomers = positions.map(at => ids[at])
-  resets = @admit(@count_newcomers(newcomers))
+  resets = @admit(@count_newcomers(newcomers), number)
 
   // The newcomers' rows are settled only after the last admission, so that an identifier which
   // earns its row late in the batch has that row from the start.
@@ -91,7 +100,25 @@ pub fn Table.look_up(edit self, ids: [u64]) -> Batch {
     for at, row in @peek(newcomers) { rows[positions[at]] = row }
   }
 
-  Batch { rows, resets }
+  Batch { rows, resets, number }
+}
+
+// Says that the batch's weights have been updated, so its rows may be reclaimed. If an earlier
+// batch is still open, they stay in use until that one is finished too.
+pub fn Table.finish(edit self, take batch: Batch) {
+  Batch { number, .. } = take batch
+  @batches.close(number)
+}
+
+// Looks up a batch, passes it to `train`, and finishes it even if `train` fails.
+pub fn Table.with_batch<E>(edit self, ids: [u64], train: fn(Batch) fails E) fails E {
+  batch = @look_up(ids)
+  train(batch) catch failure {
+    @finish(take batch)
+    fail failure
+  }
+
+  @finish(take batch)
 }
 
 // Returns each identifier's current row without counting it, as evaluation and serving need.
@@ -122,7 +149,7 @@ pub simd fn Table.peek(self, ids: [u64]) -> List<u32> {
 }
 
 // Counts each use of a private row, and returns the positions of the shared ones.
-fn Table.count_residents(edit self, rows: [u32]) -> List<Int> {
+fn Table.count_residents(edit self, rows: [u32], batch: Size) -> List<Int> {
   var private = List.filled(rows.size, u32(0)), positions = List.filled(rows.size, 0)
   var private_count = 0
   for at, row in rows {
@@ -131,7 +158,7 @@ fn Table.count_residents(edit self, rows: [u32]) -> List<Int> {
     private_count += Int(row < @settings.private_rows)
   }
 
-  for row in private[..private_count] { @private_rows.record(row) }
+  for row in private[..private_count] { @private_rows.record(row, batch) }
   positions.truncate(rows.size - private_count)
   positions
 }
@@ -148,7 +175,8 @@ simd fn Table.count_newcomers(edit self, newcomers: [u64]) -> List<u64> {
   candidates
 }
 
-fn Table.admit(edit self, candidates: [u64]) -> List<Reset> {
+fn Table.admit(edit self, candidates: [u64], batch: Size) -> List<Reset> {
+  oldest_open = @batches.oldest()
   var resets = List<Reset>()
   for id in candidates {
     hash = @hash(id)
@@ -157,7 +185,9 @@ fn Table.admit(edit self, candidates: [u64]) -> List<Reset> {
     count = @probation.count(hash)
     if count < @settings.admit_count { continue }
 
-    row = @private_rows.take_free(Resident { id, count }) else continue
+    newcomer = Resident { id, count, last_batch: batch }
+    Placement { row, displaced } = @private_rows.place(newcomer, oldest_open) else continue
+    if displaced is some(resident) { @index.remove(@hash(resident.id), row) }
     @index.insert(hash, row)
     @probation.forget(hash)
     resets.push(Reset { row, id })

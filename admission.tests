@@ -3,8 +3,13 @@ fn new_table(private_rows: RowCount) -> Table { Table(Settings(private_rows, 4))
 // Runs a whole batch, and returns its rows and resets.
 fn Table.run(edit self, ids: [u64]) -> (List<u32>, List<Reset>) {
   batch = @look_up(ids)
-  (batch.rows, batch.resets)
+  outcome = (batch.rows, batch.resets)
+  @finish(take batch)
+  outcome
 }
+
+// Runs a batch that holds one identifier several times, and returns its resets.
+fn Table.see(edit self, id: u64, times: Size) -> List<Reset> { @run(List.filled(times, id)).1 }
 
 // Returns two identifiers with the same fingerprint.
 fn twins() -> (u64, u64) {
@@ -62,4 +67,59 @@ test "the seed decides the shared rows" {
   rows = new_table(2).peek(ids)
   expect Set.of(rows) == Set.of([2, 3, 4, 5])
   expect Table(Settings { ..Settings(2, 4), seed: 1 }).peek(ids) != rows
+}
+
+test "a tie leaves the resident in place, and one more sighting displaces it" {
+  var items = new_table(1)
+  _ = items.see(1, 5)
+  expect items.see(2, 5) == []
+  expect items.see(2, 1) == [Reset { row: 0, id: 2 }]
+  expect items.peek([1, 2]) == [items.shared_row(1), 0]
+}
+
+test "the weakest resident is the one that's displaced" {
+  var items = new_table(3)
+  _ = items.run([1, 1, 1, 1, 2, 2, 2, 3, 3, 3, 3])
+  expect items.see(4, 9) == [Reset { row: 1, id: 4 }]
+}
+
+test "a newcomer that keeps coming finds the only weaker resident" {
+  var items = new_table(50)
+  for id in 0..50 {
+    _ = items.see(u64(id), if id == 45 { 3 } else { 30 })
+  }
+
+  expect items.see(99, 20) == [Reset { row: 45, id: 99 }]
+}
+
+test "a resident at the end of a batch is safe from a newcomer at its start" {
+  var items = new_table(1)
+  _ = items.see(1, 3)
+  (rows, resets) = items.run([2, 2, 2, 2, 2, 2, 1])
+  expect rows.last() == 0 and resets == []
+}
+
+test "a row is given out only once in a batch" {
+  var items = new_table(1)
+  expect items.run([1, 1, 1, 2, 2, 2, 2, 2]).1 == [Reset { row: 0, id: 1 }]
+}
+
+test "a row can't be displaced until every batch that uses it is finished" {
+  var items = new_table(1)
+  var first = items.look_up([1, 1, 1]), second = items.look_up([1])
+  if each(false, true) { swap(edit first, edit second) }
+  expect items.see(2, 9) == []
+  items.finish(take first)
+  expect items.see(2, 1) == []
+  items.finish(take second)
+  expect items.see(2, 1) == [Reset { row: 0, id: 2 }]
+}
+
+data Diverged {}
+
+test "with_batch finishes its batch, whether or not training fails" {
+  var items = new_table(1)
+  items.with_batch([1, 1, 1], batch => { expect batch.rows == [0, 0, 0] })
+  expect items.with_batch([1], _ => { fail Diverged {} }) fails Diverged {}
+  expect items.see(2, 5) == [Reset { row: 0, id: 2 }]
 }

@@ -1,9 +1,19 @@
 // The exact entry of each private row. Only this module changes who owns a row.
 
-pub data Resident { id: u64, count: Size }
+// A newcomer challenges this many residents. Finding the weakest of them all would mean keeping
+// them in order, which every lookup would pay for.
+const sample_size = 8
 
-pub type PrivateRows { residents: List<Resident?>, free: List<u32> }
-  where 1 <= residents.size <= 1 << 31
+pub data Resident { id: u64, count: Size, last_batch: Size }
+
+fn Resident.is_in_use(self, oldest_open: Size) -> Bool { @last_batch >= oldest_open }
+
+pub type PrivateRows {
+  residents: List<Resident?>,
+  free: List<u32>,
+  // The next row to be challenged. It goes round the rows like a clock's hand.
+  hand: Size = 0,
+} where 1 <= residents.size <= 1 << 31
 
 pub fn PrivateRows.new(size: Size) -> PrivateRows {
   require 1 <= size <= 1 << 31
@@ -26,15 +36,34 @@ pub fn PrivateRows.holds(self, row: Int, id: u64) -> Bool {
 
 pub inline fn PrivateRows.prefetch(self, row: u32) { @residents.prefetch(row) }
 
-// Counts a sighting of the row's resident.
-pub inline fn PrivateRows.record(edit self, row: u32) {
+// Counts a sighting of the row's resident, and marks the row as used by this batch.
+pub inline fn PrivateRows.record(edit self, row: u32, batch: Size) {
   edit resident = @residents[row] else panic("a lookup never returns a free row")
   resident.count += 1
+  resident.last_batch = batch
 }
 
-// Gives the newcomer a free row, if there is one.
-pub fn PrivateRows.take_free(edit self, newcomer: Resident) -> u32? {
-  row = try @free.pop()
-  @residents[row] = newcomer
-  row
+pub data Placement { row: u32, displaced: Resident? }
+
+// Gives the newcomer a free row, or else tries to displace a weaker resident.
+pub fn PrivateRows.place(edit self, newcomer: Resident, oldest_open: Size) -> Placement? {
+  row = try (@free.pop() else @find_weaker(newcomer.count, oldest_open))
+  Placement { row, displaced: replace(edit @residents[row], newcomer) }
+}
+
+// Looks at the next few rows, and returns the idle one with the lowest count below `count`.
+fn PrivateRows.find_weaker(edit self, count: Size, oldest_open: Size) -> u32? {
+  var weakest: u32? = none, lowest = count
+  for _ in 0..min(sample_size, @size()) {
+    if @residents[@hand] is some(resident)
+        and resident.count < lowest
+        and not resident.is_in_use(oldest_open) {
+      weakest = u32(@hand)
+      lowest = resident.count
+    }
+
+    @hand = if @hand + 1 < @size() { @hand + 1 } else { 0 }
+  }
+
+  weakest
 }
