@@ -27,13 +27,22 @@ pub data Settings {
   admit_count: AdmitCount,
   // How many newcomers can be counted at once. It's rounded up to a multiple of 8.
   probation_slots: PositiveSize,
+  // The table ages itself after this many sightings. With none, only a call of `age` does that.
+  aging_period: PositiveSize?,
   // Decides which identifiers share a row or a fingerprint.
   seed: u64,
 }
 
 // Returns the default settings for a weight array of this shape.
 pub fn Settings.new(private_rows: RowCount, shared_rows: RowCount) -> Settings {
-  Settings { private_rows, shared_rows, admit_count: 3, probation_slots: 4 * private_rows, seed: 0 }
+  Settings {
+    private_rows,
+    shared_rows,
+    admit_count: 3,
+    probation_slots: 4 * private_rows,
+    aging_period: 32 * private_rows,
+    seed: 0,
+  }
 }
 
 // Says that a private row now belongs to `id`, so its weights have to start afresh.
@@ -54,6 +63,7 @@ pub type Table {
   index: RowIndex,
   private_rows: PrivateRows,
   batches: OpenBatches,
+  sightings_since_aging: Size = 0,
 }
 
 pub fn Table.new(settings: Settings) -> Table {
@@ -100,6 +110,10 @@ pub fn Table.look_up(edit self, ids: [u64]) -> Batch {
     for at, row in @peek(newcomers) { rows[positions[at]] = row }
   }
 
+  // Aging comes last, when this batch's rows are already marked as in use.
+  @sightings_since_aging += ids.size
+  if @settings.aging_period is some(period) and @sightings_since_aging >= period { @age() }
+
   Batch { rows, resets, number }
 }
 
@@ -119,6 +133,19 @@ pub fn Table.with_batch<E>(edit self, ids: [u64], train: fn(Batch) fails E) fail
   }
 
   @finish(take batch)
+}
+
+// Halves the counts of residents and newcomers alike, frees each row whose count is then 0 unless
+// it's in use, and starts a new aging period.
+pub fn Table.age(edit self) {
+  @probation.age()
+  freed = @private_rows.age(@batches.oldest())
+  for at, entry in freed {
+    if freed.get(at + prefetch_distance) is some(later) { @index.prefetch(@hash(later.id)) }
+    @index.remove(@hash(entry.id), entry.row)
+  }
+
+  @sightings_since_aging = 0
 }
 
 // Returns each identifier's current row without counting it, as evaluation and serving need.

@@ -1,4 +1,6 @@
-fn new_table(private_rows: RowCount) -> Table { Table(Settings(private_rows, 4)) }
+fn new_table(private_rows: RowCount) -> Table {
+  Table(Settings { ..Settings(private_rows, 4), aging_period: none })
+}
 
 // Runs a whole batch, and returns its rows and resets.
 fn Table.run(edit self, ids: [u64]) -> (List<u32>, List<Reset>) {
@@ -122,4 +124,46 @@ test "with_batch finishes its batch, whether or not training fails" {
   items.with_batch([1, 1, 1], batch => { expect batch.rows == [0, 0, 0] })
   expect items.with_batch([1], _ => { fail Diverged {} }) fails Diverged {}
   expect items.see(2, 5) == [Reset { row: 0, id: 2 }]
+}
+
+test "aging frees an unused row, and its next owner is told to reset it" {
+  var items = new_table(1)
+  _ = items.see(1, 3)
+  items.age()
+  expect items.owner(0) == 1
+  _ = items.peek([1, 1, 1])  // This doesn't count.
+  items.age()
+  expect items.owner(0) is none and items.private_row(1) is none and items.resident_count() == 0
+
+  next: u64 = each(1, 2)
+  expect items.see(next, 2) == []
+  expect items.see(next, 1) == [Reset { row: 0, id: next }]
+}
+
+test "aging never frees a row that's in use" {
+  var items = new_table(1)
+  batch = items.look_up([1, 1, 1])
+  for _ in 0..5 { items.age() }
+  expect items.owner(0) == 1
+  items.finish(take batch)
+  items.age()
+  expect items.owner(0) is none
+}
+
+test "a challenge compares aged counts on both sides" {
+  var items = new_table(1)
+  _ = items.see(1, 20)
+  _ = items.see(2, 12)
+  items.age()  // It's now 10 against 6.
+  expect items.see(2, 4) == []
+  expect items.see(2, 1) == [Reset { row: 0, id: 2 }]
+}
+
+test "the table ages itself in the batch that completes a period" {
+  var items = Table(Settings { ..Settings(4, 4), aging_period: 5 })
+  _ = items.run([1, 1, 1, 2, 3])
+  _ = items.run([4, 5, 6, 7])
+  expect items.owner(0) == 1
+  _ = items.run([8])
+  expect items.owner(0) is none
 }

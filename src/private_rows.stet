@@ -67,3 +67,21 @@ fn PrivateRows.find_weaker(edit self, count: Size, oldest_open: Size) -> u32? {
 
   weakest
 }
+
+pub data Freed { row: u32, id: u64 }
+
+// Halves every count, rounding down, and frees each idle row whose count is then 0.
+pub fn PrivateRows.age(edit self, oldest_open: Size) -> List<Freed> {
+  var freed = List<Freed>()
+  for row in 0..@size() {
+    edit resident = @residents[row] else continue
+    resident.count /= 2
+    if resident.count == 0 and not resident.is_in_use(oldest_open) {
+      freed.push(Freed { row: u32(row), id: resident.id })
+      @residents[row] = none
+      @free.push(u32(row))
+    }
+  }
+
+  freed
+}

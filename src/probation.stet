@@ -53,3 +53,10 @@ pub fn Probation.forget(edit self, hash: Hash) {
   own = matching(bucket.fingerprints, hash.fingerprint())
   if own != 0 { bucket.counts[own.trailing_zeros()] = 0 }
 }
+
+// Halves every count, rounding down.
+pub simd fn Probation.age(edit self) {
+  for edit bucket in @buckets {
+    for slot in 0..bucket_size { bucket.counts[slot] /= 2 }
+  }
+}
