@@ -1,0 +1,109 @@
+// Compares the table with a plain version, which has no hashes and counts every identifier exactly.
+import admission { Batch, Reset, Settings, Table }
+import random
+import ./traffic
+
+data PlainBatch { ids: List<u64>, is_open: Bool = true }
+
+data PlainTable {
+  settings: Settings,
+  owners: List<u64?>,
+  free: List<Int>,
+  counts: Map<u64, Int> = Map(),
+  batches: List<PlainBatch> = [],
+  rows_challenged: Int = 0,
+  sightings: Int = 0,
+}
+
+fn PlainTable.new(settings: Settings) -> PlainTable {
+  rows = List.filled_by(settings.private_rows, row => Int(row))
+  PlainTable { settings, owners: List.filled(rows.size, none), free: rows.reversed() }
+}
+
+fn PlainTable.count(self, id: u64) -> Int { @counts.get(id) else 0 }
+
+fn PlainTable.resident(self, row: Int) -> u64 { @owners[row] else panic("no row is free") }
+
+fn PlainTable.is_in_use(self, id: u64) -> Bool {
+  oldest_open = @batches.find_where(batch => batch.is_open) else return false
+  @batches[oldest_open..].any(batch => batch.ids.has(id))
+}
+
+fn PlainTable.look_up(edit self, ids: [u64]) -> List<Reset> {
+  @batches.push(PlainBatch { ids })
+  var candidates = List<u64>(), resets = List<Reset>()
+  for id in ids {
+    @counts.increment(id)
+    if @count(id) >= @settings.admit_count { candidates.push(id) }
+  }
+
+  for id in candidates {
+    if @owners.has(id) { continue }
+    row = (@free.pop() else @challenge(id)) else continue
+    if @owners[row] is some(displaced) { @counts[displaced] = 0 }
+    @owners[row] = id
+    resets.push(Reset { row: u32(row), id })
+  }
+
+  @sightings += ids.size
+  if @settings.aging_period is some(period) and @sightings >= period { @age() }
+  resets
+}
+
+fn PlainTable.challenge(edit self, id: u64) -> Int? {
+  rows = List.filled_by(min(8, @owners.size), n => (@rows_challenged + n) % @owners.size)
+  @rows_challenged += rows.size
+  idle = rows.filter(row => not @is_in_use(@resident(row)))
+  weakest = try idle.min_by(row => @count(@resident(row)))
+  if @count(id) > @count(@resident(weakest)) { weakest } else { none }
+}
+
+fn PlainTable.finish(edit self, position: Int) {
+  open = List.filled_by(@batches.size, at => at).filter(at => @batches[at].is_open)
+  @batches[open[position]].is_open = false
+}
+
+fn PlainTable.age(edit self) {
+  @sightings = 0
+  for id in @counts.keys() { @counts[id] = @count(id) / 2 }
+  for row in 0..@owners.size {
+    if @owners[row] is some(id) and @count(id) == 0 and not @is_in_use(id) {
+      @owners[row] = none
+      @free.push(row)
+    }
+  }
+}
+
+test "with room in probation, the table agrees with the plain version" (seed: u64) {
+  var rng = random.new(seed)
+  settings = Settings {
+    ..Settings(1 + rng.below(14), 3),
+    admit_count: u16(1 + rng.below(4)),
+    probation_slots: 256,
+    aging_period: if rng.chance(0.5) { 1 + rng.below(200) } else { none },
+  }
+
+  var items = Table(settings), plain = PlainTable(settings), open = List<Batch>()
+  for step in traffic.steps(edit rng, 30) {
+    match step {
+      :look_up(ids) => {
+        batch = items.look_up(ids)
+        expect batch.resets == plain.look_up(ids)
+        expect batch.rows == ids.map(id => u32(plain.owners.find(id) else items.shared_row(id)))
+        open.push(take batch)
+      }
+      :finish(position) => {
+        items.finish(open.remove(position))
+        plain.finish(position)
+      }
+      :age => {
+        items.age()
+        plain.age()
+      }
+    }
+
+    for row, owner in plain.owners { expect items.owner(row) == owner }
+  }
+
+  for batch in take open { items.finish(take batch) }
+}

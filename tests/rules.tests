@@ -1,0 +1,84 @@
+// Watches for harm as a trainer would see it, whatever the table's policy is. Probation is crowded
+// here, and batches overlap.
+import admission { Batch, Settings, Table }
+import random
+import ./traffic
+
+const id_count = 40
+
+data Lookup { ids: List<u64>, rows: List<u32> }
+
+data Trainer {
+  // Says whose weights each private row holds, going only by the resets.
+  trained_for: Map<u32, u64> = Map(),
+  // Counts each identifier's sightings since it was last admitted, without aging.
+  sightings: Map<u64, Int> = Map(),
+  unfinished: List<Lookup> = [],
+}
+
+fn Trainer.receive(edit self, ids: [u64], batch: Batch, settings: Settings) {
+  for id in ids { @sightings.increment(id) }
+  expect Set.of(batch.resets.map(reset => reset.row)).size == batch.resets.size
+  for reset in batch.resets {
+    expect batch.rows.has(reset.row)
+    expect @unfinished.all(lookup => not lookup.rows.has(reset.row))
+    expect (@sightings.swap_remove(reset.id) else 0) >= settings.admit_count
+    @trained_for[reset.row] = reset.id
+  }
+
+  var first_rows = Map<u64, u32>()
+  for at, id in ids {
+    expect first_rows.get_or_insert(id, batch.rows[at]) == batch.rows[at]
+  }
+
+  @unfinished.push(Lookup { ids, rows: batch.rows })
+}
+
+fn Trainer.expect_own_weights(self, items: Table) {
+  for lookup in @unfinished {
+    for at, row in lookup.rows {
+      expect row < items.row_count()
+      if row < items.settings.private_rows {
+        expect @trained_for.get(row) == lookup.ids[at] and items.owner(row) == lookup.ids[at]
+      }
+    }
+  }
+}
+
+fn expect_no_row_shared_or_lost(items: Table) {
+  rows = List.filled_by(id_count, id => u64(id)).filter_map(id => items.private_row(id))
+  owners = List.filled_by(items.row_count(), row => row).filter_map(row => items.owner(row))
+  expect Set.of(rows).size == rows.size
+  expect owners.size == rows.size and items.resident_count() == rows.size
+}
+
+test "overlapping batches never disturb each other's weights" (seed: u64) {
+  var rng = random.new(seed)
+  settings = Settings {
+    ..Settings(1 + rng.below(14), 1 + rng.below(3)),
+    admit_count: u16(1 + rng.below(4)),
+    probation_slots: 1 + rng.below(24),
+    aging_period: 1 + rng.below(300),
+  }
+
+  var items = Table(settings), trainer = Trainer {}, open = List<Batch>()
+  for step in traffic.steps(edit rng, id_count) {
+    match step {
+      :look_up(ids) => {
+        batch = items.look_up(ids)
+        trainer.receive(ids, batch, settings)
+        open.push(take batch)
+      }
+      :finish(position) => {
+        items.finish(open.remove(position))
+        trainer.unfinished.remove(position)
+      }
+      :age => items.age()
+    }
+
+    trainer.expect_own_weights(items)
+    expect_no_row_shared_or_lost(items)
+  }
+
+  for batch in take open { items.finish(take batch) }
+}
