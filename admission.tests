@@ -167,3 +167,10 @@ test "the table ages itself in the batch that completes a period" {
   _ = items.run([8])
   expect items.owner(0) is none
 }
+
+test "identifiers that take turns in an overfull probation bucket are all admitted in the end" {
+  ids = List.filled_by(each(9, 10, 16, 18), id => u64(id))
+  var items = Table(Settings { ..Settings(20, 4), probation_slots: 8, aging_period: none })
+  for _ in 0..50 { _ = items.run(ids) }
+  expect items.resident_count() == ids.size
+}

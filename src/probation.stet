@@ -1,9 +1,9 @@
 // Counts the sightings of newcomers by their fingerprints, in four bytes each.
 //
-// Each bucket is a Misra-Gries summary: a newcomer that finds it full isn't stored, but takes one
-// from each count there. So rare identifiers wear each other out, and a count falls short by at
-// most a ninth of its bucket's sightings. Replacing the lowest count instead would let two frequent
-// identifiers push each other out forever.
+// A newcomer that finds its bucket full takes one from a count there, and gets that slot if nothing
+// is left. So rare identifiers replace each other, and frequent ones outlast them. The slot is
+// picked at random, since under a fixed rule identifiers that take turns, as they do from one epoch
+// to the next, can keep each other out forever.
 import ./hashing { Hash }
 import ./slots { bucket_size, matching }
 
@@ -13,7 +13,7 @@ type Bucket {
   counts: [u16; bucket_size] = [0; bucket_size],
 }
 
-pub type Probation { buckets: List<Bucket> } where buckets.size > 0
+pub type Probation { buckets: List<Bucket>, draws: u64 = 0 } where buckets.size > 0
 
 pub fn Probation.new(capacity: Size) -> Probation {
   require capacity > 0
@@ -23,18 +23,20 @@ pub fn Probation.new(capacity: Size) -> Probation {
 
 pub inline fn Probation.prefetch(self, hash: Hash) { @buckets.prefetch(hash.pick(@buckets.size)) }
 
-// Counts a sighting, and returns the new count. That's 0 if the bucket was full.
+// Counts a sighting, and returns the new count. That's 0 if there was no room for it.
 pub inline fn Probation.record(edit self, hash: Hash) -> u16 {
   edit bucket = @buckets[hash.pick(@buckets.size)]
   own = matching(bucket.fingerprints, hash.fingerprint())
   vacant = matching(bucket.counts, 0)
   usable = if own != 0 { own } else { vacant }
+  var slot = usable.trailing_zeros()
   if usable == 0 {
-    for slot in 0..bucket_size { bucket.counts[slot] -= 1 }
-    return 0
+    @draws += 1
+    slot = Hash(@draws, 0).pick(bucket_size)
+    bucket.counts[slot] -= 1
+    if bucket.counts[slot] > 0 { return 0 }
   }
 
-  slot = usable.trailing_zeros()
   bucket.fingerprints[slot] = hash.fingerprint()
 
   // A counter stops at its highest value, which can only make a newcomer look weaker than it is.

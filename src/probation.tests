@@ -1,6 +1,10 @@
 type FewIds = u64 where it < 8
 type ManyIds = u64 where it < 20
 
+fn Probation.total_except(self, id: u64) -> Int {
+  @buckets[0].counts.sum(count => Int(count)) - @count(Hash(id, 0))
+}
+
 test "counts are exact while a bucket has room" (ids: List<FewIds>) {
   var probation = Probation(8)
   for at, id in ids {
@@ -8,14 +12,16 @@ test "counts are exact while a bucket has room" (ids: List<FewIds>) {
   }
 }
 
-test "a crowded count is never too high, and short by at most a ninth of the sightings" (
+test "a crowded count is never too high, and a sighting costs the others one count at most" (
   ids: [ManyIds; 60],
 ) {
   var probation = Probation(8)
-  for id in ids { _ = probation.record(Hash(id, 0)) }
-  for id in ids {
-    sightings = ids.count(seen => seen == id)
-    expect sightings - ids.size / 9 <= probation.count(Hash(id, 0)) <= sightings
+  for at, id in ids {
+    before = probation.total_except(id)
+    count = probation.record(Hash(id, 0))
+    expect count == probation.count(Hash(id, 0))
+    expect count <= ids[..at + 1].count(seen => seen == id)
+    expect before - 1 <= probation.total_except(id) <= before
   }
 }
 
