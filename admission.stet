@@ -64,6 +64,13 @@ pub type Table {
   private_rows: PrivateRows,
   batches: OpenBatches,
   sightings_since_aging: Size = 0,
+} where private_rows.size() == settings.private_rows
+
+// Whether the index leads to every resident, as it should between calls.
+spec fn Table.is_indexed(self) -> Bool {
+  every row in 0..@settings.private_rows {
+    if @owner(row) is some(id) { @private_row(id) is some(found) and found == row }
+  }
 }
 
 pub fn Table.new(settings: Settings) -> Table {
@@ -87,15 +94,32 @@ pub fn Table.owner(self, row: Int) -> u64? { @private_rows.resident(row)?.id }
 
 // Returns the identifier's private row, if it has one. This doesn't count as a sighting.
 pub fn Table.private_row(self, id: u64) -> u32? {
+  claim if result is some(row) { @owner(row) == id }
+
   @index.find(@hash(id), row => @private_rows.holds(row, id))
 }
 
+pub proof fn no_private_row_is_shared(items: Table, first: u64, second: u64) {
+  require first != second
+
+  claim if items.private_row(first) is some(row) { items.private_row(second) != row }
+}
+
 // Returns the row that the identifier uses whenever it has no private one.
-pub fn Table.shared_row(self, id: u64) -> u32 { @shared_row_for(@hash(id)) }
+pub fn Table.shared_row(self, id: u64) -> u32 {
+  claim @settings.private_rows <= result < @row_count()
+
+  @shared_row_for(@hash(id))
+}
 
 // Counts a batch of identifiers, admits those that have earned it, and returns their rows. Several
 // batches may be open at once.
 pub fn Table.look_up(edit self, ids: [u64]) -> Batch {
+  // A row depends only on its identifier, so an identifier keeps one row throughout the batch.
+  tested claim if (old self).is_indexed() {
+    @is_indexed() and result.rows == ids.map(id => @private_row(id) else @shared_row(id))
+  }
+
   number = @batches.open()
   var rows = @peek(ids)
 
@@ -121,6 +145,8 @@ pub fn Table.look_up(edit self, ids: [u64]) -> Batch {
 // batch is still open, they stay in use until that one is finished too.
 pub fn Table.finish(edit self, take batch: Batch) {
   Batch { number, .. } = take batch
+
+  // allow(slow-guard): only a few batches are open at once.
   @batches.close(number)
 }
 
@@ -150,6 +176,10 @@ pub fn Table.age(edit self) {
 
 // Returns each identifier's current row without counting it, as evaluation and serving need.
 pub simd fn Table.peek(self, ids: [u64]) -> List<u32> {
+  tested claim if @is_indexed() {
+    result == ids.map(id => @private_row(id) else @shared_row(id))
+  }
+
   hashes = ids.map(id => @hash(id))
   var rows = hashes.map(hash => @shared_row_for(hash))
 

@@ -14,6 +14,11 @@ pub type PrivateRows {
   // The next row to be challenged. It goes round the rows like a clock's hand.
   hand: Size = 0,
 } where 1 <= residents.size <= 1 << 31
+  // The free list has no row that somebody owns, and no row twice.
+  claim every row in @free { row < @residents.size and @residents[row] is none }
+  claim every i in 0..@free.size {
+    every j in 0..i { @free[i] != @free[j] }
+  }
 
 pub fn PrivateRows.new(size: Size) -> PrivateRows {
   require 1 <= size <= 1 << 31
@@ -47,6 +52,22 @@ pub data Placement { row: u32, displaced: Resident? }
 
 // Gives the newcomer a free row, or else tries to displace a weaker resident.
 pub fn PrivateRows.place(edit self, newcomer: Resident, oldest_open: Size) -> Placement? {
+  claim if old @free.size > 0 { result is some(placed) and placed.displaced is none }
+  claim if result is some(placed) {
+    @resident(placed.row) == newcomer and placed.displaced == (old self).resident(placed.row)
+  }
+
+  claim every row, before in old @residents {
+    @residents[row] == before or (result is some(placed) and placed.row == row)
+  }
+
+  // A resident loses its row only if it's idle, and only to a strictly higher count.
+  claim every row, before in old @residents {
+    if before is some(resident) and @residents[row] != before {
+      resident.last_batch < oldest_open and newcomer.count > resident.count
+    }
+  }
+
   row = try (@free.pop() else @find_weaker(newcomer.count, oldest_open))
   Placement { row, displaced: replace(edit @residents[row], newcomer) }
 }
@@ -55,6 +76,11 @@ pub fn PrivateRows.place(edit self, newcomer: Resident, oldest_open: Size) -> Pl
 fn PrivateRows.find_weaker(edit self, count: Size, oldest_open: Size) -> u32? {
   var weakest: u32? = none, lowest = count
   for _ in 0..min(sample_size, @size()) {
+    invariant lowest <= count
+    invariant if weakest is some(row) {
+      @resident(row) is some(found) and found.count < count and found.last_batch < oldest_open
+    }
+
     if @residents[@hand] is some(resident)
         and resident.count < lowest
         and not resident.is_in_use(oldest_open) {
@@ -72,6 +98,13 @@ pub data Freed { row: u32, id: u64 }
 
 // Halves every count, rounding down, and frees each idle row whose count is then 0.
 pub fn PrivateRows.age(edit self, oldest_open: Size) -> List<Freed> {
+  claim every row, before in old @residents { @residents[row] == aged(before, oldest_open) }
+
+  // A row that's in use keeps its owner, however low its count is.
+  claim every row, before in old @residents {
+    if before is some(resident) and resident.last_batch >= oldest_open { @holds(row, resident.id) }
+  }
+
   var freed = List<Freed>()
   for row in 0..@size() {
     edit resident = @residents[row] else continue
@@ -84,4 +117,10 @@ pub fn PrivateRows.age(edit self, oldest_open: Size) -> List<Freed> {
   }
 
   freed
+}
+
+spec fn aged(before: Resident?, oldest_open: Size) -> Resident? {
+  resident = try before
+  if resident.count < 2 and resident.last_batch < oldest_open { return none }
+  Resident { ..resident, count: resident.count / 2 }
 }
