@@ -73,6 +73,20 @@ spec fn Table.is_indexed(self) -> Bool {
   }
 }
 
+// Whether the row is marked as used by an open batch, or by one that came after it.
+spec fn Table.is_in_use(self, row: Int) -> Bool {
+  @private_rows.resident(row) is some(resident)
+    and any open in @batches.numbers { open <= resident.last_batch }
+}
+
+spec fn keeps_rows_in_use(before: Table, after: Table) -> Bool {
+  every row in 0..before.settings.private_rows {
+    if before.is_in_use(row) {
+      after.is_in_use(row) and after.owner(row) == before.owner(row)
+    }
+  }
+}
+
 pub fn Table.new(settings: Settings) -> Table {
   Table {
     settings,
@@ -115,10 +129,21 @@ pub fn Table.shared_row(self, id: u64) -> u32 {
 // Counts a batch of identifiers, admits those that have earned it, and returns their rows. Several
 // batches may be open at once.
 pub fn Table.look_up(edit self, ids: [u64]) -> Batch {
+  claim keeps_rows_in_use(old self, self)
+
+  // No row gets a new owner without a reset.
+  claim every row in 0..@settings.private_rows {
+    @owner(row) is none
+      or @owner(row) == (old self).owner(row)
+      or any reset in result.resets { reset.row == row }
+  }
+
   // A row depends only on its identifier, so an identifier keeps one row throughout the batch.
   tested claim if (old self).is_indexed() {
     @is_indexed() and result.rows == ids.map(id => @private_row(id) else @shared_row(id))
   }
+
+  tested claim every row in result.rows { row >= @settings.private_rows or @is_in_use(row) }
 
   number = @batches.open()
   var rows = @peek(ids)
@@ -164,6 +189,8 @@ pub fn Table.with_batch<E>(edit self, ids: [u64], train: fn(Batch) fails E) fail
 // Halves the counts of residents and newcomers alike, frees each row whose count is then 0 unless
 // it's in use, and starts a new aging period.
 pub fn Table.age(edit self) {
+  claim keeps_rows_in_use(old self, self)
+
   @probation.age()
   freed = @private_rows.age(@batches.oldest())
   for at, entry in freed {
@@ -207,6 +234,9 @@ pub simd fn Table.peek(self, ids: [u64]) -> List<u32> {
 
 // Counts each use of a private row, and returns the positions of the shared ones.
 fn Table.count_residents(edit self, rows: [u32], batch: Size) -> List<Int> {
+  claim every row in 0..@settings.private_rows { @owner(row) == (old self).owner(row) }
+  claim if @batches.numbers.has(batch) { keeps_rows_in_use(old self, self) }
+
   var private = List.filled(rows.size, u32(0)), positions = List.filled(rows.size, 0)
   var private_count = 0
   for at, row in rows {
@@ -233,6 +263,11 @@ simd fn Table.count_newcomers(edit self, newcomers: [u64]) -> List<u64> {
 }
 
 fn Table.admit(edit self, candidates: [u64], batch: Size) -> List<Reset> {
+  claim keeps_rows_in_use(old self, self)
+  claim every row in 0..@settings.private_rows {
+    @owner(row) == (old self).owner(row) or any reset in result { reset.row == row }
+  }
+
   oldest_open = @batches.oldest()
   var resets = List<Reset>()
   for id in candidates {
