@@ -11,3 +11,14 @@
 4. A newcomer displaces a resident only when its aged count is strictly higher.
 5. Nobody trains on another identifier's weights: a batch reports exactly the rows that got a new owner.
 6. An identifier earns a private row only by being seen often enough, and no row is ever lost to the table.
+
+## Other rules that a user would notice
+- An identifier that earns its row partway through a batch has it for the whole batch. An earlier batch that's still open keeps the shared row that it was given.
+- Newcomers are admitted in the order that they reach the admit count, and each competes with its count at the end of the batch.
+- With no row free, each sighting at or above the admit count challenges the next eight rows in rotation, and displaces the weakest idle one that it beats. A weaker resident elsewhere may stay.
+- A resident keeps the count that it had in probation. One that's displaced or freed starts again from 0.
+- A row is reported for resetting when it gets an owner, including its first, and not when it's freed.
+- A finished batch's rows stay in use until every earlier batch is finished too.
+- Automatic aging comes at the end of the lookup that completes a period, and only once, however large the batch is. Any aging starts a new period.
+- A newcomer's count stops at 65,535, so it can't displace a resident with that count or more until aging lowers it.
+- The same settings and calls always give the same rows.
