@@ -77,6 +77,8 @@ fn PrivateRows.find_weaker(edit self, count: Size, oldest_open: Size) -> u32? {
   var weakest: u32? = none, lowest = count
   for _ in 0..min(sample_size, @size()) {
     invariant lowest <= count
+
+    // Whichever row is chosen so far is one that the newcomer may displace.
     invariant if weakest is some(row) {
       @resident(row) is some(found) and found.count < count and found.last_batch < oldest_open
     }
