@@ -19,6 +19,8 @@
 - A resident keeps the count that it had in probation. One that's displaced or freed starts again from 0.
 - A row is reported for resetting when it gets an owner, including its first, and not when it's freed.
 - A finished batch's rows stay in use until every earlier batch is finished too.
+- A table knows its batches by a random 63-bit token in each. Finishing another table's batch panics, and releases nothing.
+- A copy of a table has the batches that were open when it was made. Such a batch can be finished on either, and stays open on the other for good, so copy a table between batches if both will go on training.
 - Automatic aging comes at the end of the lookup that completes a period, and only once, however large the batch is. Any aging starts a new period.
 - A newcomer's count stops at 65,535, so it can't displace a resident with that count or more until aging lowers it.
 - The same settings and calls always give the same rows.

@@ -3,7 +3,7 @@
 A Stet package that gives frequently seen identifiers their own rows in a fixed weight array, and sends rare ones to shared rows. Newcomers are counted by 16-bit fingerprints in a probation table, and those seen often enough earn an exact entry and a private row. Aging frees the rows that have fallen out of use. You keep the weights, and each batch tells you which rows to reset.
 
 ## Using it
-Add it to your project with `stet add DIR features/admission`, where DIR is this folder.
+Add it to your project with `stet add DIR features/admission`, where DIR is this folder, and put `may use Random` below its entry in your package.stet. Random numbers only tie each batch to its table, and never affect a row.
 
 ```stet
 import features/admission { Settings, Table }
@@ -33,7 +33,7 @@ An identifier is any u64. The private rows come first in the array, and the shar
 | `private_row(id)`, `shared_row(id)`, `owner(row)` | Say where an identifier goes, and whose a row is. |
 | `row_count()`, `resident_count()` | Give the size of the array, and how many private rows are taken. |
 
-Several batches may be open at once, and may finish in any order. Apply a batch's resets as soon as you get it, since a later batch may use those rows too. Finish a batch on the table that it came from, as nothing ties it to one table.
+Several batches may be open at once, and may finish in any order. Apply a batch's resets as soon as you get it, since a later batch may use those rows too. `finish` panics if the batch came from another table.
 
 To change a default, write `Settings { ..Settings(1_000_000, 1000), admit_count: 5 }`.
 

@@ -4,7 +4,7 @@
 pub module
 
 import ./src/hashing { Hash }
-import ./src/open_batches { OpenBatches }
+import ./src/open_batches { OpenBatches, Ticket }
 import ./src/private_rows { Placement, PrivateRows, Resident }
 import ./src/probation { Probation }
 import ./src/row_index { RowIndex }
@@ -54,7 +54,7 @@ pub unique type Batch {
   pub readonly rows: List<u32>,
   // The rows to reset before training on this batch. No row is listed twice.
   pub readonly resets: List<Reset>,
-  number: Size,
+  ticket: Ticket,
 } must finish
 
 pub type Table {
@@ -76,7 +76,7 @@ spec fn Table.is_indexed(self) -> Bool {
 // Whether the row is marked as used by an open batch, or by one that came after it.
 spec fn Table.is_in_use(self, row: Int) -> Bool {
   @private_rows.resident(row) is some(resident)
-    and any open in @batches.numbers { open <= resident.last_batch }
+    and any open in @batches.tickets { open.number <= resident.last_batch }
 }
 
 spec fn keeps_rows_in_use(before: Table, after: Table) -> Bool {
@@ -128,7 +128,7 @@ pub fn Table.shared_row(self, id: u64) -> u32 {
 
 // Counts a batch of identifiers, admits those that have earned it, and returns their rows. Several
 // batches may be open at once.
-pub fn Table.look_up(edit self, ids: [u64]) -> Batch {
+pub fn Table.look_up(edit self, ids: [u64]) -> Batch uses Random {
   claim keeps_rows_in_use(old self, self)
 
   // No row gets a new owner without a reset.
@@ -145,13 +145,13 @@ pub fn Table.look_up(edit self, ids: [u64]) -> Batch {
 
   tested claim every row in result.rows { row >= @settings.private_rows or @is_in_use(row) }
 
-  number = @batches.open()
+  ticket = @batches.open()
   var rows = @peek(ids)
 
   // The residents come first, so that no newcomer can displace one that appears later in the batch.
-  positions = @count_residents(rows, number)
+  positions = @count_residents(rows, ticket.number)
   newcomers = positions.map(at => ids[at])
-  resets = @admit(@count_newcomers(newcomers), number)
+  resets = @admit(@count_newcomers(newcomers), ticket.number)
 
   // The newcomers' rows are settled only after the last admission, so that an identifier which
   // earns its row late in the batch has that row from the start.
@@ -163,20 +163,19 @@ pub fn Table.look_up(edit self, ids: [u64]) -> Batch {
   @sightings_since_aging += ids.size
   if @settings.aging_period is some(period) and @sightings_since_aging >= period { @age() }
 
-  Batch { rows, resets, number }
+  Batch { rows, resets, ticket }
 }
 
 // Says that the batch's weights have been updated, so its rows may be reclaimed. If an earlier
-// batch is still open, they stay in use until that one is finished too.
+// batch is still open, they stay in use until that one is finished too. This panics, and
+// releases nothing, if the batch came from another table.
 pub fn Table.finish(edit self, take batch: Batch) {
-  Batch { number, .. } = take batch
-
-  // allow(slow-guard): only a few batches are open at once.
-  @batches.close(number)
+  Batch { ticket, .. } = take batch
+  @batches.close(ticket)
 }
 
 // Looks up a batch, passes it to `train`, and finishes it even if `train` fails.
-pub fn Table.with_batch<E>(edit self, ids: [u64], train: fn(Batch) fails E) fails E {
+pub fn Table.with_batch<E>(edit self, ids: [u64], train: fn(Batch) fails E) fails E uses Random {
   batch = @look_up(ids)
   train(batch) catch failure {
     @finish(take batch)
@@ -235,7 +234,7 @@ pub simd fn Table.peek(self, ids: [u64]) -> List<u32> {
 // Counts each use of a private row, and returns the positions of the shared ones.
 fn Table.count_residents(edit self, rows: [u32], batch: Size) -> List<Int> {
   claim every row in 0..@settings.private_rows { @owner(row) == (old self).owner(row) }
-  claim if @batches.numbers.has(batch) { keeps_rows_in_use(old self, self) }
+  claim if @batches.tickets.any(open => open.number == batch) { keeps_rows_in_use(old self, self) }
 
   var private = List.filled(rows.size, u32(0)), positions = List.filled(rows.size, 0)
   var private_count = 0

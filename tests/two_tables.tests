@@ -1,0 +1,33 @@
+// A batch may only be finished on the table that it came from.
+import admission { Reset, Settings, Table }
+import runtime
+import sim
+import tasks
+
+type Other = separate | twin | copied
+
+// Opens the first batch of two tables, and finishes each on the wrong one.
+fn swap_batches(other: Other) {
+  var items = Table(Settings(1, 1))
+  var users = if other is :copied { copy items } else { Table(Settings(1, 1)) }
+  first = items.look_up([1, 1, 1])
+  second = if other is :separate { users.look_up([9]) } else { users.look_up([1, 1, 1]) }
+  items.finish(take second)
+  users.finish(take first)
+}
+
+test "a table refuses another's batch, even if the two have had the same calls" {
+  other = each(Other.all)
+  sim.allow_panics(1)
+  expect tasks.isolated(() => swap_batches(other)) fails tasks.StopReport { .. }
+  expect runtime.last_stop() is some(stop) and stop.message.contains("the table that it came from")
+}
+
+test "finishing a batch on a copy of its table releases its rows only there" {
+  var items = Table(Settings(1, 1))
+  batch = items.look_up([1, 1, 1])
+  var snapshot = copy items
+  snapshot.finish(take batch)
+  snapshot.with_batch([2, 2, 2, 2], next => { expect next.resets == [Reset { row: 0, id: 2 }] })
+  items.with_batch([2, 2, 2, 2], next => { expect next.resets == [] })
+}
