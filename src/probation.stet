@@ -12,11 +12,24 @@ type Bucket {
   fingerprints: [u16; bucket_size] = [0; bucket_size],
   counts: [u16; bucket_size] = [0; bucket_size],
 }
+  // No fingerprint has two counts.
+  claim every i in 0..bucket_size {
+    every j in 0..i {
+      @fingerprints[i] == 0 or @fingerprints[i] != @fingerprints[j]
+    }
+  }
 
 pub type Probation { buckets: List<Bucket>, draws: u64 = 0 } where buckets.size > 0
 
+// Whether probation can't tell these two apart.
+pub spec fn Probation.shares_count(self, first: Hash, second: Hash) -> Bool {
+  first.pick(@buckets.size) == second.pick(@buckets.size)
+    and first.fingerprint() == second.fingerprint()
+}
+
 pub fn Probation.new(capacity: Size) -> Probation {
   require capacity > 0
+  claim every hash: Hash { result.count(hash) == 0 }
 
   Probation { buckets: List.filled(capacity.ceil_div(bucket_size), Bucket {}) }
 }
@@ -25,6 +38,20 @@ pub inline fn Probation.prefetch(self, hash: Hash) { @buckets.prefetch(hash.pick
 
 // Counts a sighting, and returns the new count. That's 0 if there was no room for it.
 pub inline fn Probation.record(edit self, hash: Hash) -> u16 {
+  spec before = old self
+
+  claim result == @count(hash)
+  claim result == min(before.count(hash) + 1, 65_535) or result == before.count(hash) == 0
+
+  // A sighting raises no other fingerprint's count, and takes at most one from it.
+  claim every other: Hash {
+    if @shares_count(other, hash) {
+      @count(other) == result and before.count(other) == before.count(hash)
+    } else {
+      before.count(other) - 1 <= @count(other) <= before.count(other)
+    }
+  }
+
   edit bucket = @buckets[hash.pick(@buckets.size)]
   own = matching(bucket.fingerprints, hash.fingerprint())
   vacant = matching(bucket.counts, 0)
@@ -51,6 +78,10 @@ pub inline fn Probation.count(self, hash: Hash) -> u16 {
 }
 
 pub fn Probation.forget(edit self, hash: Hash) {
+  claim every other: Hash {
+    @count(other) == if @shares_count(other, hash) { 0 } else { (old self).count(other) }
+  }
+
   edit bucket = @buckets[hash.pick(@buckets.size)]
   own = matching(bucket.fingerprints, hash.fingerprint())
   if own != 0 { bucket.counts[own.trailing_zeros()] = 0 }
@@ -58,6 +89,8 @@ pub fn Probation.forget(edit self, hash: Hash) {
 
 // Halves every count, rounding down.
 pub simd fn Probation.age(edit self) {
+  claim every hash: Hash { @count(hash) == (old self).count(hash) / 2 }
+
   for edit bucket in @buckets {
     for slot in 0..bucket_size { bucket.counts[slot] /= 2 }
   }
