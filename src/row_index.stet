@@ -6,7 +6,7 @@
 // An entry that finds its bucket full goes on to the next, and each bucket counts the entries that
 // went past it. So a removal leaves no tombstone, and the index never has to be rebuilt.
 import ./hashing { Hash }
-import ./slots { bucket_size, matching }
+import ./slots { bucket_size, has_slot, matching }
 
 // With this many entries to a bucket on average, about one bucket in 250 overflows.
 const planned_load = 3
@@ -19,12 +19,61 @@ type Bucket {
   rows: [u32; bucket_size] = [0; bucket_size],
 }
 
-pub type RowIndex { buckets: List<Bucket> } where buckets.size > 0
+// Where a row's entry is stored.
+data Entry { hash: Hash, bucket: Size, slot: Size }
+
+pub type RowIndex {
+  buckets: List<Bucket>,
+  // Each row's entry, if it has one.
+  entries: ProofOnly<List<Entry?>>,
+} where buckets.size > 0
+  // The slots hold those entries, and no others.
+  claim every row in 0..@entries.size {
+    if @entries[row] is some(entry) {
+      entry.bucket < @buckets.size
+        and entry.slot < bucket_size
+        and @buckets[entry.bucket].fingerprints[entry.slot] == entry.hash.fingerprint()
+        and @buckets[entry.bucket].rows[entry.slot] == row
+    }
+  }
+  claim every at, bucket in @buckets {
+    every slot in 0..bucket_size {
+      if bucket.fingerprints[slot] != vacant {
+        bucket.rows[slot] < @entries.size
+          and @entries[bucket.rows[slot]] is some(entry)
+          and entry.bucket == at
+          and entry.slot == slot
+      }
+    }
+  }
+  claim every at, bucket in @buckets {
+    bucket.overflowed == @entries.count(entry => went_past(entry, at, @buckets.size))
+  }
+
+// How many steps lead from one bucket to another, in a ring of `size`.
+spec fn distance(from: Int, to: Int, size: Int) -> Int {
+  if from <= to { to - from } else { to - from + size }
+}
+
+spec fn went_past(entry: Entry?, at: Int, size: Size) -> Bool {
+  require size > 0
+
+  stored = entry else return false
+  home = stored.hash.pick(size)
+  distance(home, at, size) < distance(home, stored.bucket, size)
+}
+
+// The hash that each row was inserted with, or none if it isn't in the index.
+pub spec fn RowIndex.hashes(self) -> [Hash?] { @entries.map(entry => entry?.hash) }
 
 pub fn RowIndex.new(capacity: Size) -> RowIndex {
   require capacity > 0
+  claim result.hashes().size == capacity and every hash in result.hashes() { hash is none }
 
-  RowIndex { buckets: List.filled(capacity.ceil_div(planned_load), Bucket {}) }
+  RowIndex {
+    buckets: List.filled(capacity.ceil_div(planned_load), Bucket {}),
+    entries: proof_only(range_list(0, capacity).map(_ => none)),
+  }
 }
 
 pub inline fn RowIndex.prefetch(self, hash: Hash) { @buckets.prefetch(@home(hash)) }
@@ -34,6 +83,8 @@ pub data Guess { is_possible: Bool, row: u32 }
 
 // Looks in just one bucket. It has no branch, since hits and misses come in no predictable order.
 pub inline fn RowIndex.guess(self, hash: Hash) -> Guess {
+  claim if @hashes().has(hash) { result.is_possible }
+
   bucket = @buckets[@home(hash)]
   found = matching(bucket.fingerprints, hash.fingerprint())
   Guess {
@@ -45,13 +96,31 @@ pub inline fn RowIndex.guess(self, hash: Hash) -> Guess {
 // Returns the row that was inserted with this hash and passes the test.
 pub fn RowIndex.find(self, hash: Hash, is_wanted: pure fn(u32) -> Bool) -> u32? {
   claim if result is some(row) { is_wanted(row) }
+  claim every row: u32 {
+    if row < @hashes().size and @hashes()[row] == hash and is_wanted(row) { result is not none }
+  }
 
   var at = @home(hash)
-  for _ in 0..@buckets.size {
+  for step in 0..@buckets.size {
+    invariant step == @buckets.size or distance(@home(hash), at, @buckets.size) == step
+    invariant every row: u32 {
+      if row < @entries.size
+          and @entries[row] is some(entry)
+          and entry.hash == hash
+          and is_wanted(row) {
+        distance(@home(hash), entry.bucket, @buckets.size) >= step
+      }
+    }
+
     bucket = @buckets[at]
     var found = matching(bucket.fingerprints, hash.fingerprint())
     while found != 0 {
       decreases found
+      invariant every slot in 0..bucket_size {
+        if bucket.fingerprints[slot] == hash.fingerprint() and is_wanted(bucket.rows[slot]) {
+          has_slot(found, slot)
+        }
+      }
 
       row = bucket.rows[found.trailing_zeros()]
       if is_wanted(row) { return row }
@@ -59,25 +128,34 @@ pub fn RowIndex.find(self, hash: Hash, is_wanted: pure fn(u32) -> Bool) -> u32? 
     }
 
     if bucket.overflowed == 0 { break }
-    at = @after(at)
+    at = next_bucket(at, @buckets.size)
   }
 
   none
 }
 
 pub fn RowIndex.insert(edit self, hash: Hash, row: u32) {
+  proved require row < @hashes().size and @hashes()[row] is none
+  claim @hashes() == (old self).hashes().with_item_at(row, hash)
+
   var at = @home(hash)
-  for _ in 0..@buckets.size {
+  spec home = at
+  for step in 0..@buckets.size {
+    invariant step == @buckets.size or distance(home, at, @buckets.size) == step
+    invariant is_recounted(old @buckets, @buckets, home, step, 1)
+
     edit bucket = @buckets[at]
     found = matching(bucket.fingerprints, vacant)
     if found != 0 {
       bucket.fingerprints[found.trailing_zeros()] = hash.fingerprint()
       bucket.rows[found.trailing_zeros()] = row
+      spec entry = Entry { hash, bucket: at, slot: found.trailing_zeros() }
+      @entries = proof_only(@entries.with_item_at(row, entry))
       return
     }
 
     bucket.overflowed += 1
-    at = @after(at)
+    at = next_bucket(at, @buckets.size)
   }
 
   panic("the index has more slots than there are private rows")
@@ -85,18 +163,26 @@ pub fn RowIndex.insert(edit self, hash: Hash, row: u32) {
 
 // Removes an entry, which has to be there.
 pub fn RowIndex.remove(edit self, hash: Hash, row: u32) {
+  proved require row < @hashes().size and @hashes()[row] == hash
+  claim @hashes() == (old self).hashes().with_item_at(row, none)
+
   var at = @home(hash)
-  for _ in 0..@buckets.size {
+  spec home = at
+  for step in 0..@buckets.size {
+    invariant step == @buckets.size or distance(home, at, @buckets.size) == step
+    invariant is_recounted(old @buckets, @buckets, home, step, -1)
+
     edit bucket = @buckets[at]
     for slot in 0..bucket_size {
       if bucket.fingerprints[slot] == hash.fingerprint() and bucket.rows[slot] == row {
         bucket.fingerprints[slot] = vacant
+        @entries = proof_only(@entries.with_item_at(row, none))
         return
       }
     }
 
     bucket.overflowed -= 1
-    at = @after(at)
+    at = next_bucket(at, @buckets.size)
   }
 
   panic("every resident is in the index")
@@ -104,6 +190,22 @@ pub fn RowIndex.remove(edit self, hash: Hash, row: u32) {
 
 fn RowIndex.home(self, hash: Hash) -> Size { hash.pick(@buckets.size) }
 
-fn RowIndex.after(self, at: Size) -> Size {
-  if at + 1 < @buckets.size { at + 1 } else { 0 }
+fn next_bucket(at: Size, size: Size) -> Size {
+  if at + 1 < size { at + 1 } else { 0 }
+}
+
+// Whether all that has changed is the overflow count of the first `steps` buckets from `home`.
+spec fn is_recounted(
+  before: [Bucket],
+  after: [Bucket],
+  home: Int,
+  steps: Int,
+  change: Int,
+) -> Bool {
+  after.size == before.size and every at in 0..after.size {
+    after[at].fingerprints == before[at].fingerprints
+      and after[at].rows == before[at].rows
+      and after[at].overflowed - before[at].overflowed
+        == if distance(home, at, after.size) < steps { change } else { 0 }
+  }
 }
