@@ -65,12 +65,23 @@ pub type Table {
   batches: OpenBatches,
   sightings_since_aging: Size = 0,
 } where private_rows.size() == settings.private_rows
-
-// Whether the index leads to every resident, as it should between calls.
-spec fn Table.is_indexed(self) -> Bool {
-  every row in 0..@settings.private_rows {
-    if @owner(row) is some(id) { @private_row(id) is some(found) and found == row }
+  // The index has every resident, and nothing else.
+  claim @index.hashes().size == @settings.private_rows
+  claim every row in 0..@settings.private_rows {
+    @index.hashes()[row] == @settings.indexed_as(@private_rows.resident(row))
   }
+  // No identifier has two rows.
+  claim @private_rows.has_distinct_owners()
+
+spec fn Settings.indexed_as(self, resident: Resident?) -> Hash? { @hash((try resident).id) }
+
+spec fn Table.is_newcomer(self, id: u64) -> Bool {
+  every row in 0..@settings.private_rows { @owner(row) != id }
+}
+
+// Whether the identifier owns this row, or else owns none and this is its shared row.
+spec fn Table.is_row_of(self, row: u32, id: u64) -> Bool {
+  @owner(row) == id or (@is_newcomer(id) and row == @shared_row(id))
 }
 
 // Whether the row is marked as used by an open batch, or by one that came after it.
@@ -109,8 +120,11 @@ pub fn Table.owner(self, row: Int) -> u64? { @private_rows.resident(row)?.id }
 // Returns the identifier's private row, if it has one. This doesn't count as a sighting.
 pub fn Table.private_row(self, id: u64) -> u32? {
   claim if result is some(row) { @owner(row) == id }
+  claim every row: u32 {
+    if @owner(row) == id { result == row }
+  }
 
-  @index.find(@hash(id), row => @private_rows.holds(row, id))
+  @index.find(@settings.hash(id), row => @private_rows.holds(row, id))
 }
 
 pub proof fn no_private_row_is_shared(items: Table, first: u64, second: u64) {
@@ -123,7 +137,7 @@ pub proof fn no_private_row_is_shared(items: Table, first: u64, second: u64) {
 pub fn Table.shared_row(self, id: u64) -> u32 {
   claim @settings.private_rows <= result < @row_count()
 
-  @shared_row_for(@hash(id))
+  @shared_row_for(@settings.hash(id))
 }
 
 // Counts a batch of identifiers, admits those that have earned it, and returns their rows. Several
@@ -139,9 +153,7 @@ pub fn Table.look_up(edit self, ids: [u64]) -> Batch uses Random {
   }
 
   // A row depends only on its identifier, so an identifier keeps one row throughout the batch.
-  tested claim if (old self).is_indexed() {
-    @is_indexed() and result.rows == ids.map(id => @private_row(id) else @shared_row(id))
-  }
+  tested claim result.rows == ids.map(id => @private_row(id) else @shared_row(id))
 
   tested claim every row in result.rows { row >= @settings.private_rows or @is_in_use(row) }
 
@@ -189,12 +201,28 @@ pub fn Table.with_batch<E>(edit self, ids: [u64], train: fn(Batch) fails E) fail
 // it's in use, and starts a new aging period.
 pub fn Table.age(edit self) {
   claim keeps_rows_in_use(old self, self)
+  claim every row in 0..@settings.private_rows {
+    @owner(row) is none or @owner(row) == (old self).owner(row)
+  }
 
   @probation.age()
   freed = @private_rows.age(@batches.oldest())
+  spec indexed = @index.hashes()
   for at, entry in freed {
-    if freed.get(at + prefetch_distance) is some(later) { @index.prefetch(@hash(later.id)) }
-    @index.remove(@hash(entry.id), entry.row)
+    invariant @index.hashes().size == indexed.size
+    invariant every i, other in freed {
+      @index.hashes()[other.row] == if i < at { none } else { indexed[other.row] }
+    }
+
+    invariant every row in 0..indexed.size {
+      @index.hashes()[row] == indexed[row] or any other in freed { other.row == row }
+    }
+
+    if freed.get(at + prefetch_distance) is some(later) {
+      @index.prefetch(@settings.hash(later.id))
+    }
+
+    @index.remove(@settings.hash(entry.id), entry.row)
   }
 
   @sightings_since_aging = 0
@@ -202,16 +230,19 @@ pub fn Table.age(edit self) {
 
 // Returns each identifier's current row without counting it, as evaluation and serving need.
 pub simd fn Table.peek(self, ids: [u64]) -> List<u32> {
-  tested claim if @is_indexed() {
-    result == ids.map(id => @private_row(id) else @shared_row(id))
-  }
+  claim result.size == ids.size and every at, id in ids { @is_row_of(result[at], id) }
 
-  hashes = ids.map(id => @hash(id))
+  hashes = ids.map(id => @settings.hash(id))
   var rows = hashes.map(hash => @shared_row_for(hash))
 
   // This filters without a branch: every guess is stored, and the next overwrites a hopeless one.
   var guesses = List.filled(ids.size, (0, u32(0))), kept = 0
   for at, hash in hashes {
+    invariant kept <= at and guesses.size == ids.size
+    invariant every i in 0..at {
+      @is_newcomer(ids[i]) or any k in 0..kept { guesses[k].0 == i }
+    }
+
     if hashes.get(at + prefetch_distance) is some(later) { @index.prefetch(later) }
     guess = @index.guess(hash)
     guesses[kept] = (at, guess.row)
@@ -220,6 +251,12 @@ pub simd fn Table.peek(self, ids: [u64]) -> List<u32> {
 
   guesses.truncate(kept)
   for done, (at, row) in guesses {
+    invariant rows.size == ids.size
+    invariant every i, id in ids { @owner(rows[i]) == id or rows[i] == @shared_row(id) }
+    invariant every i, id in ids {
+      @is_row_of(rows[i], id) or any k in done..guesses.size { guesses[k].0 == i }
+    }
+
     if guesses.get(done + prefetch_distance) is some((_, later)) { @private_rows.prefetch(later) }
     if @private_rows.holds(row, ids[at]) {
       rows[at] = row
@@ -233,6 +270,7 @@ pub simd fn Table.peek(self, ids: [u64]) -> List<u32> {
 
 // Counts each use of a private row, and returns the positions of the shared ones.
 fn Table.count_residents(edit self, rows: [u32], batch: Size) -> List<Int> {
+  claim every at in result { 0 <= at < rows.size and rows[at] >= @settings.private_rows }
   claim every row in 0..@settings.private_rows { @owner(row) == (old self).owner(row) }
   claim if @batches.tickets.any(open => open.number == batch) { keeps_rows_in_use(old self, self) }
 
@@ -251,7 +289,9 @@ fn Table.count_residents(edit self, rows: [u32], batch: Size) -> List<Int> {
 
 // Counts each newcomer, and returns it once for each sighting at or above the admit count.
 simd fn Table.count_newcomers(edit self, newcomers: [u64]) -> List<u64> {
-  hashes = newcomers.map(id => @hash(id))
+  claim every id in result { newcomers.has(id) }
+
+  hashes = newcomers.map(id => @settings.hash(id))
   var candidates = List<u64>()
   for at, hash in hashes {
     if hashes.get(at + prefetch_distance) is some(later) { @probation.prefetch(later) }
@@ -262,6 +302,7 @@ simd fn Table.count_newcomers(edit self, newcomers: [u64]) -> List<u64> {
 }
 
 fn Table.admit(edit self, candidates: [u64], batch: Size) -> List<Reset> {
+  proved require every id in candidates { @is_newcomer(id) }
   claim keeps_rows_in_use(old self, self)
   claim every row in 0..@settings.private_rows {
     @owner(row) == (old self).owner(row) or any reset in result { reset.row == row }
@@ -270,7 +311,11 @@ fn Table.admit(edit self, candidates: [u64], batch: Size) -> List<Reset> {
   oldest_open = @batches.oldest()
   var resets = List<Reset>()
   for id in candidates {
-    hash = @hash(id)
+    invariant every candidate in candidates {
+      @is_newcomer(candidate) or @probation.count(@settings.hash(candidate)) == 0
+    }
+
+    hash = @settings.hash(id)
 
     // Admission clears the count, so this also stops a repeated candidate from getting two rows.
     count = @probation.count(hash)
@@ -278,7 +323,7 @@ fn Table.admit(edit self, candidates: [u64], batch: Size) -> List<Reset> {
 
     newcomer = Resident { id, count, last_batch: batch }
     Placement { row, displaced } = @private_rows.place(newcomer, oldest_open) else continue
-    if displaced is some(resident) { @index.remove(@hash(resident.id), row) }
+    if displaced is some(resident) { @index.remove(@settings.hash(resident.id), row) }
     @index.insert(hash, row)
     @probation.forget(hash)
     resets.push(Reset { row, id })
@@ -287,7 +332,7 @@ fn Table.admit(edit self, candidates: [u64], batch: Size) -> List<Reset> {
   resets
 }
 
-fn Table.hash(self, id: u64) -> Hash { Hash(id, @settings.seed) }
+fn Settings.hash(self, id: u64) -> Hash { Hash(id, @seed) }
 
 fn Table.shared_row_for(self, hash: Hash) -> u32 {
   u32(@settings.private_rows + hash.pick(@settings.shared_rows))

@@ -39,6 +39,14 @@ pub fn PrivateRows.holds(self, row: Int, id: u64) -> Bool {
   @resident(row) is some(resident) and resident.id == id
 }
 
+pub spec fn PrivateRows.has_distinct_owners(self) -> Bool {
+  every row in 0..@size() {
+    every other in 0..@size() {
+      if @resident(row) is some(resident) and @holds(other, resident.id) { other == row }
+    }
+  }
+}
+
 pub inline fn PrivateRows.prefetch(self, row: u32) { @residents.prefetch(row) }
 
 // Counts a sighting of the row's resident, and marks the row as used by this batch.
@@ -105,6 +113,18 @@ pub fn PrivateRows.age(edit self, oldest_open: Size) -> List<Freed> {
   // A row that's in use keeps its owner, however low its count is.
   claim every row, before in old @residents {
     if before is some(resident) and resident.last_batch >= oldest_open { @holds(row, resident.id) }
+  }
+
+  // It returns each row that it freed, once, with the owner that it had.
+  claim every entry in result {
+    (old self).holds(entry.row, entry.id) and @resident(entry.row) is none
+  }
+
+  claim result.all_distinct(entry => entry.row)
+  claim every row, before in old @residents {
+    if before is not none and @residents[row] is none {
+      any entry in result { entry.row == row }
+    }
   }
 
   var freed = List<Freed>()

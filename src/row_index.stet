@@ -1,7 +1,7 @@
 // Leads from an admitted identifier's hash to its private row.
 //
 // The index holds only fingerprints, so it proposes rows, and the caller checks each against the
-// row's exact entry. A mistake here could hide a resident, but couldn't give it another's row.
+// row's exact entry.
 //
 // An entry that finds its bucket full goes on to the next, and each bucket counts the entries that
 // went past it. So a removal leaves no tombstone, and the index never has to be rebuilt.
