@@ -84,16 +84,34 @@ spec fn Table.is_row_of(self, row: u32, id: u64) -> Bool {
   @owner(row) == id or (@is_newcomer(id) and row == @shared_row(id))
 }
 
-// Whether the row is marked as used by an open batch, or by one that came after it.
-spec fn Table.is_in_use(self, row: Int) -> Bool {
-  @private_rows.resident(row) is some(resident)
-    and any open in @batches.tickets { open.number <= resident.last_batch }
+spec fn Table.are_rows_of(self, rows: [u32], ids: [u64]) -> Bool {
+  rows.size == ids.size and every at, id in ids { @is_row_of(rows[at], id) }
+}
+
+// Whether an identifier has the same row wherever it appears, and no two share a private row.
+spec fn Table.are_consistent(self, rows: [u32], ids: [u64]) -> Bool {
+  rows.size == ids.size and every i, row in rows {
+    row < @row_count() and every j, other in rows {
+      if ids[i] == ids[j] { row == other } else { row != other or row >= @settings.private_rows }
+    }
+  }
+}
+
+// Whether the row is marked as used by this batch, or by one that came after it.
+spec fn Table.is_marked(self, row: Int, batch: Size) -> Bool {
+  @private_rows.resident(row) is some(resident) and resident.last_batch >= batch
+}
+
+spec fn Table.is_newest_batch(self, ticket: Ticket) -> Bool {
+  @batches.tickets.has(ticket) and every open in @batches.tickets { open.number <= ticket.number }
 }
 
 spec fn keeps_rows_in_use(before: Table, after: Table) -> Bool {
   every row in 0..before.settings.private_rows {
-    if before.is_in_use(row) {
-      after.is_in_use(row) and after.owner(row) == before.owner(row)
+    every open in before.batches.tickets {
+      if before.is_marked(row, open.number) {
+        after.is_marked(row, open.number) and after.owner(row) == before.owner(row)
+      }
     }
   }
 }
@@ -153,22 +171,39 @@ pub fn Table.look_up(edit self, ids: [u64]) -> Batch uses Random {
   }
 
   // A row depends only on its identifier, so an identifier keeps one row throughout the batch.
-  tested claim result.rows == ids.map(id => @private_row(id) else @shared_row(id))
+  claim @are_rows_of(result.rows, ids)
+  claim @are_consistent(result.rows, ids)
 
-  tested claim every row in result.rows { row >= @settings.private_rows or @is_in_use(row) }
+  // The batch is open, and has marked each of its private rows.
+  claim @batches.tickets.has(result.ticket)
+  claim every row in result.rows {
+    row >= @settings.private_rows or @is_marked(row, result.ticket.number)
+  }
 
   ticket = @batches.open()
   var rows = @peek(ids)
 
   // The residents come first, so that no newcomer can displace one that appears later in the batch.
-  positions = @count_residents(rows, ticket.number)
+  positions = @count_residents(rows, ticket)
   newcomers = positions.map(at => ids[at])
-  resets = @admit(@count_newcomers(newcomers), ticket.number)
+  resets = @admit(@count_newcomers(newcomers), ticket)
 
   // The newcomers' rows are settled only after the last admission, so that an identifier which
   // earns its row late in the batch has that row from the start.
   if not resets.is_empty() {
-    for at, row in @peek(newcomers) { rows[positions[at]] = row }
+    spec first_rows = rows
+    for at, row in @peek(newcomers) {
+      invariant rows.size == ids.size
+      invariant every i in 0..ids.size { @is_row_of(rows[i], ids[i]) or rows[i] == first_rows[i] }
+      invariant every k in 0..at { @is_row_of(rows[positions[k]], ids[positions[k]]) }
+
+      rows[positions[at]] = row
+    }
+  }
+
+  prove @are_rows_of(rows, ids)
+  prove every row in rows {
+    row >= @settings.private_rows or @is_marked(row, ticket.number)
   }
 
   // Aging comes last, when this batch's rows are already marked as in use.
@@ -230,7 +265,8 @@ pub fn Table.age(edit self) {
 
 // Returns each identifier's current row without counting it, as evaluation and serving need.
 pub simd fn Table.peek(self, ids: [u64]) -> List<u32> {
-  claim result.size == ids.size and every at, id in ids { @is_row_of(result[at], id) }
+  claim @are_rows_of(result, ids)
+  claim @are_consistent(result, ids)
 
   hashes = ids.map(id => @settings.hash(id))
   var rows = hashes.map(hash => @shared_row_for(hash))
@@ -269,20 +305,30 @@ pub simd fn Table.peek(self, ids: [u64]) -> List<u32> {
 }
 
 // Counts each use of a private row, and returns the positions of the shared ones.
-fn Table.count_residents(edit self, rows: [u32], batch: Size) -> List<Int> {
+fn Table.count_residents(edit self, rows: [u32], batch: Ticket) -> List<Int> {
+  proved require @is_newest_batch(batch)
+  claim every at, row in rows {
+    if row < @settings.private_rows { @is_marked(row, batch.number) } else { result.has(at) }
+  }
+
   claim every at in result { 0 <= at < rows.size and rows[at] >= @settings.private_rows }
   claim every row in 0..@settings.private_rows { @owner(row) == (old self).owner(row) }
-  claim if @batches.tickets.any(open => open.number == batch) { keeps_rows_in_use(old self, self) }
+  claim keeps_rows_in_use(old self, self)
 
   var private = List.filled(rows.size, u32(0)), positions = List.filled(rows.size, 0)
   var private_count = 0
   for at, row in rows {
+    invariant private_count <= at and private.size == rows.size and positions.size == rows.size
+    invariant private[..private_count] == rows[..at].filter(seen => seen < @settings.private_rows)
+    invariant positions[..at - private_count]
+      == range_list(0, at).filter(i => rows[i] >= @settings.private_rows)
+
     private[private_count] = row
     positions[at - private_count] = at
     private_count += Int(row < @settings.private_rows)
   }
 
-  for row in private[..private_count] { @private_rows.record(row, batch) }
+  @private_rows.record(private[..private_count], batch.number)
   positions.truncate(rows.size - private_count)
   positions
 }
@@ -301,11 +347,16 @@ simd fn Table.count_newcomers(edit self, newcomers: [u64]) -> List<u64> {
   candidates
 }
 
-fn Table.admit(edit self, candidates: [u64], batch: Size) -> List<Reset> {
+fn Table.admit(edit self, candidates: [u64], batch: Ticket) -> List<Reset> {
+  proved require @is_newest_batch(batch)
   proved require every id in candidates { @is_newcomer(id) }
   claim keeps_rows_in_use(old self, self)
   claim every row in 0..@settings.private_rows {
     @owner(row) == (old self).owner(row) or any reset in result { reset.row == row }
+  }
+
+  claim every reset in result {
+    @owner(reset.row) == reset.id and @is_marked(reset.row, batch.number)
   }
 
   oldest_open = @batches.oldest()
@@ -321,7 +372,7 @@ fn Table.admit(edit self, candidates: [u64], batch: Size) -> List<Reset> {
     count = @probation.count(hash)
     if count < @settings.admit_count { continue }
 
-    newcomer = Resident { id, count, last_batch: batch }
+    newcomer = Resident { id, count, last_batch: batch.number }
     Placement { row, displaced } = @private_rows.place(newcomer, oldest_open) else continue
     if displaced is some(resident) { @index.remove(@settings.hash(resident.id), row) }
     @index.insert(hash, row)

@@ -49,11 +49,30 @@ pub spec fn PrivateRows.has_distinct_owners(self) -> Bool {
 
 pub inline fn PrivateRows.prefetch(self, row: u32) { @residents.prefetch(row) }
 
-// Counts a sighting of the row's resident, and marks the row as used by this batch.
-pub inline fn PrivateRows.record(edit self, row: u32, batch: Size) {
-  edit resident = @residents[row] else panic("a lookup never returns a free row")
-  resident.count += 1
-  resident.last_batch = batch
+// Counts a sighting of each row's resident, and marks the row as used by this batch.
+pub inline fn PrivateRows.record(edit self, rows: [u32], batch: Size) {
+  claim every row, before in old @residents {
+    is_recorded(before, @residents[row], rows.count(seen => seen == row), batch)
+  }
+
+  for at, row in rows {
+    invariant every other, before in old @residents {
+      is_recorded(before, @residents[other], rows[..at].count(seen => seen == other), batch)
+    }
+
+    edit resident = @residents[row] else panic("a lookup never returns a free row")
+    resident.count += 1
+    resident.last_batch = batch
+  }
+}
+
+spec fn is_recorded(before: Resident?, after: Resident?, sightings: Int, batch: Size) -> Bool {
+  if sightings == 0 { return after == before }
+  before is some(was)
+    and after is some(now)
+    and now.id == was.id
+    and now.count == was.count + sightings
+    and now.last_batch == batch
 }
 
 pub data Placement { row: u32, displaced: Resident? }
