@@ -72,6 +72,14 @@ pub type Table {
   }
   // No identifier has two rows.
   claim @private_rows.has_distinct_owners()
+  // No call frees or reassigns a row that an open batch has marked, or takes away its mark.
+  claim every method {
+    @settings == old @settings and keeps_rows_in_use(old self, self)
+  }
+  // Only `finish` closes a batch that was already open.
+  claim every method except [finish] {
+    every open in old @batches.tickets { @batches.tickets.has(open) }
+  }
 
 spec fn Settings.indexed_as(self, resident: Resident?) -> Hash? { @hash((try resident).id) }
 
@@ -161,8 +169,6 @@ pub fn Table.shared_row(self, id: u64) -> u32 {
 // Counts a batch of identifiers, admits those that have earned it, and returns their rows. Several
 // batches may be open at once.
 pub fn Table.look_up(edit self, ids: [u64]) -> Batch uses Random {
-  claim keeps_rows_in_use(old self, self)
-
   // No row gets a new owner without a reset.
   claim every row in 0..@settings.private_rows {
     @owner(row) is none
@@ -175,7 +181,8 @@ pub fn Table.look_up(edit self, ids: [u64]) -> Batch uses Random {
   claim @are_consistent(result.rows, ids)
 
   // The batch is open, and has marked each of its private rows.
-  claim @batches.tickets.has(result.ticket)
+  claim @batches.tickets == old @batches.tickets + [result.ticket]
+  claim not (old @batches.tickets).has(result.ticket)
   claim every row in result.rows {
     row >= @settings.private_rows or @is_marked(row, result.ticket.number)
   }
@@ -217,12 +224,18 @@ pub fn Table.look_up(edit self, ids: [u64]) -> Batch uses Random {
 // batch is still open, they stay in use until that one is finished too. This panics, and
 // releases nothing, if the batch came from another table.
 pub fn Table.finish(edit self, take batch: Batch) {
+  // It returns only for one of this table's open batches, and closes just that one.
+  claim (old @batches.tickets).has(batch.ticket)
+  claim @batches.tickets == (old @batches.tickets).filter(open => open != batch.ticket)
+
   Batch { ticket, .. } = take batch
   @batches.close(ticket)
 }
 
 // Looks up a batch, passes it to `train`, and finishes it even if `train` fails.
 pub fn Table.with_batch<E>(edit self, ids: [u64], train: fn(Batch) fails E) fails E uses Random {
+  claim @batches.tickets == old @batches.tickets
+
   batch = @look_up(ids)
   train(batch) catch failure {
     @finish(take batch)
@@ -235,7 +248,6 @@ pub fn Table.with_batch<E>(edit self, ids: [u64], train: fn(Batch) fails E) fail
 // Halves the counts of residents and newcomers alike, frees each row whose count is then 0 unless
 // it's in use, and starts a new aging period.
 pub fn Table.age(edit self) {
-  claim keeps_rows_in_use(old self, self)
   claim every row in 0..@settings.private_rows {
     @owner(row) is none or @owner(row) == (old self).owner(row)
   }
@@ -313,7 +325,6 @@ fn Table.count_residents(edit self, rows: [u32], batch: Ticket) -> List<Int> {
 
   claim every at in result { 0 <= at < rows.size and rows[at] >= @settings.private_rows }
   claim every row in 0..@settings.private_rows { @owner(row) == (old self).owner(row) }
-  claim keeps_rows_in_use(old self, self)
 
   var private = List.filled(rows.size, u32(0)), positions = List.filled(rows.size, 0)
   var private_count = 0
@@ -350,7 +361,6 @@ simd fn Table.count_newcomers(edit self, newcomers: [u64]) -> List<u64> {
 fn Table.admit(edit self, candidates: [u64], batch: Ticket) -> List<Reset> {
   proved require @is_newest_batch(batch)
   proved require every id in candidates { @is_newcomer(id) }
-  claim keeps_rows_in_use(old self, self)
   claim every row in 0..@settings.private_rows {
     @owner(row) == (old self).owner(row) or any reset in result { reset.row == row }
   }
