@@ -176,6 +176,13 @@ pub fn Table.look_up(edit self, ids: [u64]) -> Batch uses Random {
       or any reset in result.resets { reset.row == row }
   }
 
+  // Each reset names its row's new owner, who is in the batch, and no row is listed twice.
+  claim every reset in result.resets {
+    @owner(reset.row) == reset.id and (old self).is_newcomer(reset.id) and ids.has(reset.id)
+  }
+
+  claim result.resets.all_distinct(reset => reset.row)
+
   // A row depends only on its identifier, so an identifier keeps one row throughout the batch.
   claim @are_rows_of(result.rows, ids)
   claim @are_consistent(result.rows, ids)
@@ -366,8 +373,12 @@ fn Table.admit(edit self, candidates: [u64], batch: Ticket) -> List<Reset> {
   }
 
   claim every reset in result {
-    @owner(reset.row) == reset.id and @is_marked(reset.row, batch.number)
+    @owner(reset.row) == reset.id
+      and @is_marked(reset.row, batch.number)
+      and candidates.has(reset.id)
   }
+
+  claim result.all_distinct(reset => reset.row)
 
   oldest_open = @batches.oldest()
   var resets = List<Reset>()
