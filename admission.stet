@@ -110,6 +110,20 @@ spec fn Table.is_marked(self, row: Int, batch: Size) -> Bool {
   @private_rows.resident(row) is some(resident) and resident.last_batch >= batch
 }
 
+// The count of the row's resident, or 0 if it's free.
+spec fn Table.count_in(self, row: Int) -> Int { @private_rows.resident(row)?.count else 0 }
+
+spec fn Table.probation_count(self, id: u64) -> Int { @probation.count(@settings.hash(id)) }
+
+spec fn Table.shares_count(self, first: u64, second: u64) -> Bool {
+  @probation.shares_count(@settings.hash(first), @settings.hash(second))
+}
+
+// What a newcomer's count will be after these sightings, if probation loses none of it.
+spec fn Table.earned_count(self, id: u64, ids: [u64]) -> Int {
+  @probation_count(id) + ids.count(seen => @is_newcomer(seen) and @shares_count(seen, id))
+}
+
 spec fn Table.is_newest_batch(self, ticket: Ticket) -> Bool {
   @batches.tickets.has(ticket) and every open in @batches.tickets { open.number <= ticket.number }
 }
@@ -183,6 +197,15 @@ pub fn Table.look_up(edit self, ids: [u64]) -> Batch uses Random {
 
   claim result.resets.all_distinct(reset => reset.row)
 
+  // A newcomer has earned its row, with a count that's strictly higher than the last owner's. That
+  // owner isn't in the batch, so its count is up to date.
+  claim every reset in result.resets {
+    earned = (old self).earned_count(reset.id, ids)
+    earned >= @settings.admit_count
+      and earned > (old self).count_in(reset.row)
+      and every id in ids { (old self).owner(reset.row) != id }
+  }
+
   // A row depends only on its identifier, so an identifier keeps one row throughout the batch.
   claim @are_rows_of(result.rows, ids)
   claim @are_consistent(result.rows, ids)
@@ -200,7 +223,14 @@ pub fn Table.look_up(edit self, ids: [u64]) -> Batch uses Random {
   // The residents come first, so that no newcomer can displace one that appears later in the batch.
   positions = @count_residents(rows, ticket)
   newcomers = positions.map(at => ids[at])
-  resets = @admit(@count_newcomers(newcomers), ticket)
+  prove positions == range_list(0, ids.size).filter(at => (old self).is_newcomer(ids[at]))
+  prove newcomers == ids.filter(id => (old self).is_newcomer(id)) by {
+    filter_by_position(ids, id => (old self).is_newcomer(id), ids.size)
+  }
+
+  candidates = @count_newcomers(newcomers)
+  prove every id: u64 { @probation_count(id) <= (old self).earned_count(id, ids) }
+  resets = @admit(candidates, ticket)
 
   // The newcomers' rows are settled only after the last admission, so that an identifier which
   // earns its row late in the batch has that row from the start.
@@ -326,12 +356,15 @@ pub simd fn Table.peek(self, ids: [u64]) -> List<u32> {
 // Counts each use of a private row, and returns the positions of the shared ones.
 fn Table.count_residents(edit self, rows: [u32], batch: Ticket) -> List<Int> {
   proved require @is_newest_batch(batch)
-  claim every at, row in rows {
-    if row < @settings.private_rows { @is_marked(row, batch.number) } else { result.has(at) }
+  claim result == range_list(0, rows.size).filter(at => rows[at] >= @settings.private_rows)
+  claim every row in rows {
+    row >= @settings.private_rows or @is_marked(row, batch.number)
   }
 
-  claim every at in result { 0 <= at < rows.size and rows[at] >= @settings.private_rows }
-  claim every row in 0..@settings.private_rows { @owner(row) == (old self).owner(row) }
+  claim every row in 0..@settings.private_rows {
+    @owner(row) == (old self).owner(row)
+      and @count_in(row) == (old self).count_in(row) + rows.count(seen => seen == row)
+  }
 
   var private = List.filled(rows.size, u32(0)), positions = List.filled(rows.size, 0)
   var private_count = 0
@@ -354,10 +387,20 @@ fn Table.count_residents(edit self, rows: [u32], batch: Ticket) -> List<Int> {
 // Counts each newcomer, and returns it once for each sighting at or above the admit count.
 simd fn Table.count_newcomers(edit self, newcomers: [u64]) -> List<u64> {
   claim every id in result { newcomers.has(id) }
+  claim every id: u64 {
+    @probation_count(id)
+      <= (old self).probation_count(id) + newcomers.count(seen => (old self).shares_count(seen, id))
+  }
 
   hashes = newcomers.map(id => @settings.hash(id))
   var candidates = List<u64>()
   for at, hash in hashes {
+    invariant every id: u64 {
+      @probation_count(id)
+        <= (old self).probation_count(id)
+          + newcomers[..at].count(seen => (old self).shares_count(seen, id))
+    }
+
     if hashes.get(at + prefetch_distance) is some(later) { @probation.prefetch(later) }
     if @probation.record(hash) >= @settings.admit_count { candidates.push(newcomers[at]) }
   }
@@ -380,9 +423,26 @@ fn Table.admit(edit self, candidates: [u64], batch: Ticket) -> List<Reset> {
 
   claim result.all_distinct(reset => reset.row)
 
+  // A newcomer competes with just the count that it has in probation, and keeps it.
+  claim every reset in result {
+    count = (old self).probation_count(reset.id)
+    count >= @settings.admit_count
+      and count > (old self).count_in(reset.row)
+      and @count_in(reset.row) == count
+  }
+
   oldest_open = @batches.oldest()
   var resets = List<Reset>()
   for id in candidates {
+    invariant every other: u64 {
+      @probation_count(other) == 0 or @probation_count(other) == (old self).probation_count(other)
+    }
+
+    invariant every row in 0..@settings.private_rows {
+      @private_rows.resident(row) == (old @private_rows).resident(row)
+        or @is_marked(row, batch.number)
+    }
+
     invariant every candidate in candidates {
       @is_newcomer(candidate) or @probation.count(@settings.hash(candidate)) == 0
     }
@@ -408,4 +468,12 @@ fn Settings.hash(self, id: u64) -> Hash { Hash(id, @seed) }
 
 fn Table.shared_row_for(self, hash: Hash) -> u32 {
   u32(@settings.private_rows + hash.pick(@settings.shared_rows))
+}
+
+proof fn filter_by_position(ids: [u64], is_kept: fn(u64) -> Bool, size: Int) {
+  require 0 <= size <= ids.size
+  claim range_list(0, size).filter(at => is_kept(ids[at])).map(at => ids[at])
+    == ids[..size].filter(is_kept)
+
+  if size > 0 { filter_by_position(ids, is_kept, size - 1) }
 }
