@@ -72,6 +72,8 @@ pub type Table {
   }
   // No identifier has two rows.
   claim @private_rows.has_distinct_owners()
+  // No row is marked by a batch that's yet to come, which would keep it from being reclaimed.
+  claim every row in 0..@settings.private_rows { not @is_marked(row, @batches.next) }
   // No call frees or reassigns a row that an open batch has marked, or takes away its mark.
   claim every method {
     @settings == old @settings and keeps_rows_in_use(old self, self)
@@ -110,6 +112,14 @@ spec fn Table.is_marked(self, row: Int, batch: Size) -> Bool {
   @private_rows.resident(row) is some(resident) and resident.last_batch >= batch
 }
 
+spec fn Table.is_in_use(self, row: Int) -> Bool {
+  any open in @batches.tickets { @is_marked(row, open.number) }
+}
+
+spec fn Table.completes_period(self, ids: [u64]) -> Bool {
+  @settings.aging_period is some(period) and @sightings_since_aging + ids.size >= period
+}
+
 // The count of the row's resident, or 0 if it's free.
 spec fn Table.count_in(self, row: Int) -> Int { @private_rows.resident(row)?.count else 0 }
 
@@ -122,6 +132,10 @@ spec fn Table.shares_count(self, first: u64, second: u64) -> Bool {
 // What a newcomer's count will be after these sightings, if probation loses none of it.
 spec fn Table.earned_count(self, id: u64, ids: [u64]) -> Int {
   @probation_count(id) + ids.count(seen => @is_newcomer(seen) and @shares_count(seen, id))
+}
+
+spec fn halved_if(ages: Bool, count: Int) -> Int {
+  if ages { count / 2 } else { count }
 }
 
 spec fn Table.is_newest_batch(self, ticket: Ticket) -> Bool {
@@ -139,6 +153,11 @@ spec fn keeps_rows_in_use(before: Table, after: Table) -> Bool {
 }
 
 pub fn Table.new(settings: Settings) -> Table {
+  claim result.settings == settings
+    and result.batches.tickets == []
+    and result.sightings_since_aging == 0
+  claim every id: u64 { result.is_newcomer(id) and result.probation_count(id) == 0 }
+
   Table {
     settings,
     probation: Probation(settings.probation_slots),
@@ -183,16 +202,19 @@ pub fn Table.shared_row(self, id: u64) -> u32 {
 // Counts a batch of identifiers, admits those that have earned it, and returns their rows. Several
 // batches may be open at once.
 pub fn Table.look_up(edit self, ids: [u64]) -> Batch uses Random {
+  spec before = old self
+  spec ages = before.completes_period(ids)
+
   // No row gets a new owner without a reset.
   claim every row in 0..@settings.private_rows {
     @owner(row) is none
-      or @owner(row) == (old self).owner(row)
+      or @owner(row) == before.owner(row)
       or any reset in result.resets { reset.row == row }
   }
 
   // Each reset names its row's new owner, who is in the batch, and no row is listed twice.
   claim every reset in result.resets {
-    @owner(reset.row) == reset.id and (old self).is_newcomer(reset.id) and ids.has(reset.id)
+    @owner(reset.row) == reset.id and before.is_newcomer(reset.id) and ids.has(reset.id)
   }
 
   claim result.resets.all_distinct(reset => reset.row)
@@ -200,10 +222,10 @@ pub fn Table.look_up(edit self, ids: [u64]) -> Batch uses Random {
   // A newcomer has earned its row, with a count that's strictly higher than the last owner's. That
   // owner isn't in the batch, so its count is up to date.
   claim every reset in result.resets {
-    earned = (old self).earned_count(reset.id, ids)
+    earned = before.earned_count(reset.id, ids)
     earned >= @settings.admit_count
-      and earned > (old self).count_in(reset.row)
-      and every id in ids { (old self).owner(reset.row) != id }
+      and earned > before.count_in(reset.row)
+      and every id in ids { before.owner(reset.row) != id }
   }
 
   // A row depends only on its identifier, so an identifier keeps one row throughout the batch.
@@ -217,19 +239,47 @@ pub fn Table.look_up(edit self, ids: [u64]) -> Batch uses Random {
     row >= @settings.private_rows or @is_marked(row, result.ticket.number)
   }
 
+  // A resident that isn't displaced has each sighting counted, and is freed only if it's idle and
+  // aging takes its count to 0.
+  claim every row in 0..@settings.private_rows {
+    if before.owner(row) is some(id) and result.resets.all(reset => reset.row != row) {
+      count = halved_if(ages, before.count_in(row) + ids.count(seen => seen == id))
+      is_idle = not before.is_in_use(row) and not ids.has(id)
+      @count_in(row) == count and (@owner(row) is none) == (ages and count == 0 and is_idle)
+    }
+  }
+
+  // Nobody else is left with more than they've earned, whether or not they're admitted.
+  claim every id: u64 {
+    @probation_count(id) <= halved_if(ages, before.earned_count(id, ids))
+  }
+
+  claim every reset in result.resets {
+    @count_in(reset.row) <= halved_if(ages, before.earned_count(reset.id, ids))
+      and @probation_count(reset.id) == 0
+  }
+
+  claim @sightings_since_aging == if ages { 0 } else { before.sightings_since_aging + ids.size }
+
   ticket = @batches.open()
   var rows = @peek(ids)
 
   // The residents come first, so that no newcomer can displace one that appears later in the batch.
   positions = @count_residents(rows, ticket)
+  prove every row in 0..@settings.private_rows {
+    if before.owner(row) is some(id) {
+      rows.count(seen => seen == row) == ids.count(seen => seen == id)
+    }
+  }
+
   newcomers = positions.map(at => ids[at])
-  prove positions == range_list(0, ids.size).filter(at => (old self).is_newcomer(ids[at]))
-  prove newcomers == ids.filter(id => (old self).is_newcomer(id)) by {
-    filter_by_position(ids, id => (old self).is_newcomer(id), ids.size)
+  prove positions == range_list(0, ids.size).filter(at => before.is_newcomer(ids[at]))
+  prove newcomers == ids.filter(id => before.is_newcomer(id)) by {
+    filter_by_position(ids, id => before.is_newcomer(id), ids.size)
   }
 
   candidates = @count_newcomers(newcomers)
-  prove every id: u64 { @probation_count(id) <= (old self).earned_count(id, ids) }
+  prove every id: u64 { @probation_count(id) <= before.earned_count(id, ids) }
   resets = @admit(candidates, ticket)
 
   // The newcomers' rows are settled only after the last admission, so that an identifier which
@@ -250,6 +300,12 @@ pub fn Table.look_up(edit self, ids: [u64]) -> Batch uses Random {
     row >= @settings.private_rows or @is_marked(row, ticket.number)
   }
 
+  prove every row in 0..@settings.private_rows {
+    if before.owner(row) is some(id) and resets.all(reset => reset.row != row) {
+      @is_in_use(row) == (before.is_in_use(row) or ids.has(id))
+    }
+  }
+
   // Aging comes last, when this batch's rows are already marked as in use.
   @sightings_since_aging += ids.size
   if @settings.aging_period is some(period) and @sightings_since_aging >= period { @age() }
@@ -264,6 +320,9 @@ pub fn Table.finish(edit self, take batch: Batch) {
   // It returns only for one of this table's open batches, and closes just that one.
   claim (old @batches.tickets).has(batch.ticket)
   claim @batches.tickets == (old @batches.tickets).filter(open => open != batch.ticket)
+
+  claim @private_rows == old @private_rows and @probation == old @probation
+  claim @sightings_since_aging == old @sightings_since_aging
 
   Batch { ticket, .. } = take batch
   @batches.close(ticket)
@@ -286,8 +345,13 @@ pub fn Table.with_batch<E>(edit self, ids: [u64], train: fn(Batch) fails E) fail
 // it's in use, and starts a new aging period.
 pub fn Table.age(edit self) {
   claim every row in 0..@settings.private_rows {
-    @owner(row) is none or @owner(row) == (old self).owner(row)
+    count = (old self).count_in(row) / 2
+    is_freed = count == 0 and not (old self).is_in_use(row)
+    @count_in(row) == count and @owner(row) == if is_freed { none } else { (old self).owner(row) }
   }
+
+  claim every id: u64 { @probation_count(id) == (old self).probation_count(id) / 2 }
+  claim @sightings_since_aging == 0
 
   @probation.age()
   freed = @private_rows.age(@batches.oldest())
@@ -366,6 +430,11 @@ fn Table.count_residents(edit self, rows: [u32], batch: Ticket) -> List<Int> {
       and @count_in(row) == (old self).count_in(row) + rows.count(seen => seen == row)
   }
 
+  claim every row in 0..@settings.private_rows {
+    rows.any(seen => seen == row)
+      or @private_rows.resident(row) == (old @private_rows).resident(row)
+  }
+
   var private = List.filled(rows.size, u32(0)), positions = List.filled(rows.size, 0)
   var private_count = 0
   for at, row in rows {
@@ -412,7 +481,8 @@ fn Table.admit(edit self, candidates: [u64], batch: Ticket) -> List<Reset> {
   proved require @is_newest_batch(batch)
   proved require every id in candidates { @is_newcomer(id) }
   claim every row in 0..@settings.private_rows {
-    @owner(row) == (old self).owner(row) or any reset in result { reset.row == row }
+    @private_rows.resident(row) == (old @private_rows).resident(row)
+      or any reset in result { reset.row == row }
   }
 
   claim every reset in result {
@@ -430,6 +500,9 @@ fn Table.admit(edit self, candidates: [u64], batch: Ticket) -> List<Reset> {
       and count > (old self).count_in(reset.row)
       and @count_in(reset.row) == count
   }
+
+  claim every reset in result { @probation_count(reset.id) == 0 }
+  claim every id: u64 { @probation_count(id) <= (old self).probation_count(id) }
 
   oldest_open = @batches.oldest()
   var resets = List<Reset>()

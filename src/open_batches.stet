@@ -8,7 +8,7 @@
 // one table may be a copy of the other.
 pub type Ticket { pub readonly number: Size, token: Int }
 
-pub type OpenBatches { pub readonly tickets: List<Ticket>, next: Size }
+pub type OpenBatches { pub readonly tickets: List<Ticket>, pub readonly next: Size }
   claim every ticket in @tickets { ticket.number < @next }
 
 pub fn OpenBatches.new() -> OpenBatches { OpenBatches { tickets: [], next: 0 } }
