@@ -171,7 +171,11 @@ pub fn Table.new(settings: Settings) -> Table {
 pub fn Table.row_count(self) -> Int { @settings.private_rows + @settings.shared_rows }
 
 // Returns how many identifiers have a private row.
-pub fn Table.resident_count(self) -> Int { @private_rows.size() - @private_rows.free_count() }
+pub fn Table.resident_count(self) -> Int {
+  claim result == range_list(0, @settings.private_rows).count(row => @owner(row) is not none)
+
+  @private_rows.size() - @private_rows.free_count()
+}
 
 // Returns the identifier that owns a row, or none if it's free or isn't a private row.
 pub fn Table.owner(self, row: Int) -> u64? { @private_rows.resident(row)?.id }
@@ -257,6 +261,15 @@ pub fn Table.look_up(edit self, ids: [u64]) -> Batch uses Random {
   claim every reset in result.resets {
     @count_in(reset.row) <= halved_if(ages, before.earned_count(reset.id, ids))
       and @probation_count(reset.id) == 0
+  }
+
+  // While a row is free, nobody is displaced, and nobody who has reached the admit count is left
+  // waiting. That leaves out a batch that ages the table, since rows are freed after its
+  // admissions.
+  claim if not ages and @resident_count() < @settings.private_rows {
+    result.resets.all(reset => before.owner(reset.row) is none) and every id in ids {
+      not before.is_newcomer(id) or @probation_count(id) < @settings.admit_count
+    }
   }
 
   claim @sightings_since_aging == if ages { 0 } else { before.sightings_since_aging + ids.size }
@@ -461,6 +474,10 @@ simd fn Table.count_newcomers(edit self, newcomers: [u64]) -> List<u64> {
       <= (old self).probation_count(id) + newcomers.count(seen => (old self).shares_count(seen, id))
   }
 
+  claim every id in newcomers {
+    @probation_count(id) < @settings.admit_count or any other in result { @shares_count(other, id) }
+  }
+
   hashes = newcomers.map(id => @settings.hash(id))
   var candidates = List<u64>()
   for at, hash in hashes {
@@ -468,6 +485,11 @@ simd fn Table.count_newcomers(edit self, newcomers: [u64]) -> List<u64> {
       @probation_count(id)
         <= (old self).probation_count(id)
           + newcomers[..at].count(seen => (old self).shares_count(seen, id))
+    }
+
+    invariant every id in newcomers[..at] {
+      @probation_count(id) < @settings.admit_count
+        or any other in candidates { @shares_count(other, id) }
     }
 
     if hashes.get(at + prefetch_distance) is some(later) { @probation.prefetch(later) }
@@ -504,9 +526,20 @@ fn Table.admit(edit self, candidates: [u64], batch: Ticket) -> List<Reset> {
   claim every reset in result { @probation_count(reset.id) == 0 }
   claim every id: u64 { @probation_count(id) <= (old self).probation_count(id) }
 
+  // While a row is free, nobody is displaced or turned away.
+  claim if @private_rows.free_count() > 0 {
+    result.all(reset => (old self).owner(reset.row) is none)
+      and every id in candidates { @probation_count(id) < @settings.admit_count }
+  }
+
   oldest_open = @batches.oldest()
   var resets = List<Reset>()
   for id in candidates {
+    // Once the free rows have run out, none comes back.
+    invariant if @private_rows.free_count() > 0 {
+      resets.all(reset => (old self).owner(reset.row) is none)
+    }
+
     invariant every other: u64 {
       @probation_count(other) == 0 or @probation_count(other) == (old self).probation_count(other)
     }

@@ -19,6 +19,8 @@ pub type PrivateRows {
   claim every i in 0..@free.size {
     every j in 0..i { @free[i] != @free[j] }
   }
+  // It has all the other rows, so none is ever lost.
+  claim @free.size == @residents.count(resident => resident is none)
 
 pub fn PrivateRows.new(size: Size) -> PrivateRows {
   require 1 <= size <= 1 << 31
@@ -31,7 +33,11 @@ pub fn PrivateRows.new(size: Size) -> PrivateRows {
 
 pub fn PrivateRows.size(self) -> Size { @residents.size }
 
-pub fn PrivateRows.free_count(self) -> Size { @free.size }
+pub fn PrivateRows.free_count(self) -> Size {
+  claim result == range_list(0, @size()).count(row => @resident(row) is none)
+
+  @free.size
+}
 
 pub fn PrivateRows.resident(self, row: Int) -> Resident? { try @residents.get(row) }
 

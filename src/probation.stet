@@ -27,6 +27,10 @@ pub spec fn Probation.shares_count(self, first: Hash, second: Hash) -> Bool {
     and first.fingerprint() == second.fingerprint()
 }
 
+spec fn Probation.has_vacancy(self, hash: Hash) -> Bool {
+  @buckets[hash.pick(@buckets.size)].counts.has(0)
+}
+
 pub fn Probation.new(capacity: Size) -> Probation {
   require capacity > 0
   claim every hash: Hash { result.count(hash) == 0 }
@@ -39,16 +43,17 @@ pub inline fn Probation.prefetch(self, hash: Hash) { @buckets.prefetch(hash.pick
 // Counts a sighting, and returns the new count. That's 0 if there was no room for it.
 pub inline fn Probation.record(edit self, hash: Hash) -> u16 {
   spec before = old self
+  spec is_crowded = before.count(hash) == 0 and not before.has_vacancy(hash)
 
   claim result == @count(hash)
-  claim result == min(before.count(hash) + 1, 65_535) or result == before.count(hash) == 0
+  claim result == min(before.count(hash) + 1, 65_535) or (is_crowded and result == 0)
 
-  // A sighting raises no other fingerprint's count, and takes at most one from it.
+  // A sighting raises no other fingerprint's count, and takes one from it only for lack of room.
   claim every other: Hash {
     if @shares_count(other, hash) {
       @count(other) == result and before.count(other) == before.count(hash)
     } else {
-      before.count(other) - 1 <= @count(other) <= before.count(other)
+      before.count(other) - Int(is_crowded) <= @count(other) <= before.count(other)
     }
   }
 
