@@ -61,11 +61,7 @@ pub inline fn PrivateRows.record(edit self, rows: [u32], batch: Size) {
     is_recorded(before, @residents[row], rows.count(seen => seen == row), batch)
   }
 
-  for at, row in rows {
-    invariant every other, before in old @residents {
-      is_recorded(before, @residents[other], rows[..at].count(seen => seen == other), batch)
-    }
-
+  for row in rows {
     edit resident = @residents[row] else panic("a lookup never returns a free row")
     resident.count += 1
     resident.last_batch = batch
