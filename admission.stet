@@ -253,7 +253,7 @@ pub fn Table.look_up(edit self, ids: [u64]) -> Batch uses Random {
     }
   }
 
-  // Nobody else is left with more than they've earned, whether or not they're admitted.
+  // No newcomer is left with a higher count than it has earned, whether or not it's admitted.
   claim every id: u64 {
     @probation_count(id) <= halved_if(ages, before.earned_count(id, ids))
   }
@@ -334,6 +334,7 @@ pub fn Table.finish(edit self, take batch: Batch) {
   claim (old @batches.tickets).has(batch.ticket)
   claim @batches.tickets == (old @batches.tickets).filter(open => open != batch.ticket)
 
+  // It changes no owner or count.
   claim @private_rows == old @private_rows and @probation == old @probation
   claim @sightings_since_aging == old @sightings_since_aging
 
@@ -365,6 +366,7 @@ pub fn Table.age(edit self) {
 
   claim every id: u64 { @probation_count(id) == (old self).probation_count(id) / 2 }
   claim @sightings_since_aging == 0
+  claim never panics
 
   @probation.age()
   freed = @private_rows.age(@batches.oldest())
@@ -393,6 +395,7 @@ pub fn Table.age(edit self) {
 pub simd fn Table.peek(self, ids: [u64]) -> List<u32> {
   claim @are_rows_of(result, ids)
   claim @are_consistent(result, ids)
+  claim never panics
 
   hashes = ids.map(id => @settings.hash(id))
   var rows = hashes.map(hash => @shared_row_for(hash))
@@ -401,6 +404,7 @@ pub simd fn Table.peek(self, ids: [u64]) -> List<u32> {
   var guesses = List.filled(ids.size, (0, u32(0))), kept = 0
   for at, hash in hashes {
     invariant kept <= at and guesses.size == ids.size
+    invariant every k in 0..kept { 0 <= guesses[k].0 < at }
     invariant every i in 0..at {
       @is_newcomer(ids[i]) or any k in 0..kept { guesses[k].0 == i }
     }
@@ -534,10 +538,11 @@ fn Table.admit(edit self, candidates: [u64], batch: Ticket) -> List<Reset> {
 
   oldest_open = @batches.oldest()
   var resets = List<Reset>()
-  for id in candidates {
+  for at, id in candidates {
     // Once the free rows have run out, none comes back.
     invariant if @private_rows.free_count() > 0 {
       resets.all(reset => (old self).owner(reset.row) is none)
+        and every earlier in candidates[..at] { @probation_count(earlier) < @settings.admit_count }
     }
 
     invariant every other: u64 {
@@ -550,7 +555,7 @@ fn Table.admit(edit self, candidates: [u64], batch: Ticket) -> List<Reset> {
     }
 
     invariant every candidate in candidates {
-      @is_newcomer(candidate) or @probation.count(@settings.hash(candidate)) == 0
+      @is_newcomer(candidate) or @probation_count(candidate) == 0
     }
 
     hash = @settings.hash(id)
@@ -576,6 +581,7 @@ fn Table.shared_row_for(self, hash: Hash) -> u32 {
   u32(@settings.private_rows + hash.pick(@settings.shared_rows))
 }
 
+// Picking items by their filtered positions is the same as filtering the items.
 proof fn filter_by_position(ids: [u64], is_kept: fn(u64) -> Bool, size: Int) {
   require 0 <= size <= ids.size
   claim range_list(0, size).filter(at => is_kept(ids[at])).map(at => ids[at])

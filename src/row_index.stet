@@ -27,6 +27,7 @@ pub type RowIndex {
   // Each row's entry, if it has one.
   entries: ProofOnly<List<Entry?>>,
 } where buckets.size > 0
+  claim @entries.size < @buckets.size * bucket_size and @entries.size <= 1 << 31
   // The slots hold those entries, and no others.
   claim every row in 0..@entries.size {
     if @entries[row] is some(entry) {
@@ -67,7 +68,7 @@ spec fn went_past(entry: Entry?, at: Int, size: Size) -> Bool {
 pub spec fn RowIndex.hashes(self) -> [Hash?] { @entries.map(entry => entry?.hash) }
 
 pub fn RowIndex.new(capacity: Size) -> RowIndex {
-  require capacity > 0
+  require 1 <= capacity <= 1 << 31
   claim result.hashes().size == capacity and every hash in result.hashes() { hash is none }
 
   RowIndex {
@@ -137,12 +138,16 @@ pub fn RowIndex.find(self, hash: Hash, is_wanted: pure fn(u32) -> Bool) -> u32? 
 pub fn RowIndex.insert(edit self, hash: Hash, row: u32) {
   proved require row < @hashes().size and @hashes()[row] is none
   claim @hashes() == (old self).hashes().with_item_at(row, hash)
+  claim never panics
 
   var at = @home(hash)
   spec home = at
   for step in 0..@buckets.size {
     invariant step == @buckets.size or distance(home, at, @buckets.size) == step
     invariant is_recounted(old @buckets, @buckets, home, step, 1)
+    invariant every passed, bucket in old @buckets {
+      distance(home, passed, @buckets.size) >= step or not bucket.fingerprints.has(vacant)
+    }
 
     edit bucket = @buckets[at]
     found = matching(bucket.fingerprints, vacant)
@@ -158,6 +163,7 @@ pub fn RowIndex.insert(edit self, hash: Hash, row: u32) {
     at = next_bucket(at, @buckets.size)
   }
 
+  proof has_vacant_slot(old self)
   panic("the index has more slots than there are private rows")
 }
 
@@ -165,13 +171,16 @@ pub fn RowIndex.insert(edit self, hash: Hash, row: u32) {
 pub fn RowIndex.remove(edit self, hash: Hash, row: u32) {
   proved require row < @hashes().size and @hashes()[row] == hash
   claim @hashes() == (old self).hashes().with_item_at(row, none)
+  claim never panics
 
   var at = @home(hash)
   spec home = at
   for step in 0..@buckets.size {
     invariant step == @buckets.size or distance(home, at, @buckets.size) == step
     invariant is_recounted(old @buckets, @buckets, home, step, -1)
+    invariant @entries[row] is some(entry) and step <= distance(home, entry.bucket, @buckets.size)
 
+    proof count_range(@entries, entry => went_past(entry, at, @buckets.size))
     edit bucket = @buckets[at]
     for slot in 0..bucket_size {
       if bucket.fingerprints[slot] == hash.fingerprint() and bucket.rows[slot] == row {
@@ -208,4 +217,20 @@ spec fn is_recounted(
       and after[at].overflowed - before[at].overflowed
         == if distance(home, at, after.size) < steps { change } else { 0 }
   }
+}
+
+// If every slot were taken, they'd hold more different rows than there are.
+proof fn has_vacant_slot(index: RowIndex) {
+  claim any bucket in index.buckets { bucket.fingerprints.has(vacant) }
+
+  if every bucket in index.buckets { not bucket.fingerprints.has(vacant) } {
+    slots = range_list(0, index.buckets.size * bucket_size)
+    pigeonhole_in_range(slots, slot => row_in(index.buckets, slot), 0, index.entries.size)
+  }
+}
+
+// The row in a slot, if the slots of all the buckets are numbered in order.
+spec fn row_in(buckets: [Bucket], slot: Int) -> Int {
+  if not 0 <= slot < buckets.size * bucket_size { return 0 }
+  buckets[slot / bucket_size].rows[slot % bucket_size]
 }
