@@ -174,3 +174,23 @@ test "identifiers that take turns in an overfull probation bucket are all admitt
   for _ in 0..50 { _ = items.run(ids) }
   expect items.resident_count() == ids.size
 }
+
+// Trained weights depend on the shared rows, so a change to them has to be deliberate.
+test "README.md's example and defaults are right" {
+  settings = Settings(private_rows: 1_000_000, shared_rows: 1000)
+  expect settings.admit_count == 3 and settings.seed == 0
+  expect settings.probation_slots == 4_000_000 and settings.aging_period == 32_000_000
+
+  // With fewer private rows, an identifier has the same place among the shared ones.
+  var items = Table(Settings(private_rows: 1000, shared_rows: 1000))
+  _ = items.run([42, 7, 42, 42])
+  expect items.peek([42, 7]) == [0, 1389]
+}
+
+test "a newcomer whose counter is full displaces nobody that it only ties with" {
+  var items = new_table(1)
+  _ = items.see(1, 65_535)
+  expect items.see(2, 70_000) == []
+  items.age()  // Both counts are now 32,767.
+  expect items.see(2, 1) == [Reset { row: 0, id: 2 }]
+}
