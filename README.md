@@ -50,15 +50,24 @@ A resident's count is exact from its admission on, but a newcomer's is an estima
 With the defaults, a table takes about 62 bytes for each private row. bench/main.stet sends 300 million sightings of four billion items to a million rows, in batches of 4,096. On one core of a shared Xeon that took about 40 ns an identifier, and up to 20 ms for a batch that aged the table. Build it as you would the demo.
 
 ## What's proved
-- `private_row` never gives two identifiers the same row, and `shared_row` always gives a shared row.
-- `look_up` and `age` never free or reassign a row that's marked as in use. That a batch marks all of its private rows is only tested.
-- A row that gets a new owner in `look_up` is among that batch's resets.
-- The step that places a newcomer displaces only an idle resident with a strictly lower count, and displaces nobody while the free list has a row. The counting that feeds it is only tested.
-- The step that ages the residents halves each count, and frees just the idle rows that reach 0.
+These hold for any settings and any order of calls, for each call that returns. `stet doc admission.stet --list-claims` prints the claims.
+
+- **Rows.** `look_up` and `peek` return the private row that each identifier owns, or its shared row if it owns none. So an identifier has one row throughout a batch, and no two share a private row. No identifier owns two rows, and every call leaves every resident in the index.
+- **Rows in use.** A batch marks all of its private rows, and while it's open no call frees, reassigns or unmarks them. Only `finish` closes it. That returns only for a batch whose number and token are open on this table, and closes no other. proved.stet also states this from a trainer's side, for one pattern of overlapping batches.
+- **Resets.** A batch lists exactly the rows that got a new owner, each once and with that owner's identifier.
+- **Admission.** A newcomer gets a row only if its count in probation has reached `admit_count`. It displaces a resident only if that count is strictly higher than the resident's, and the resident is neither in the batch nor in use.
+- **Counts.** A resident's count rises by exactly its sightings. A newcomer's starts at 0, and rises by no more than the sightings of newcomers with its bucket and fingerprint, so a collision can still admit it early. Aging halves both, and a lookup ages the table just when it completes a period.
+- **Free rows.** Aging frees just the idle rows that reach 0, and no row is ever lost. A lookup that leaves a row free has displaced nobody, and left none of its newcomers waiting at `admit_count`. That last sentence leaves out a lookup that ages the table.
+- **Panics.** `peek` and `age` never panic, and the index never runs out of room.
+
+## What's checked at run time
+- `finish` panics on another table's batch. It goes by a random token, so it has a 1 in 2^63 chance of missing one. That two tables draw different tokens is only tested.
+- `look_up` isn't proved free of panics. Its unproved indexes and counters are checked as it runs.
 
 ## What's only tested
-- A batch and `peek` return each identifier's private row, or else its shared one. So an identifier keeps one row throughout a batch.
-- Each reset names the right identifier, no row is reset needlessly, and none is lost.
-- Probation's counts, the index, and when admission and aging happen.
+- That a frequent newcomer gets a row in the end. One sighting is proved to be counted if its bucket has room, up to 65,535, but not that a lookup hands probation every sighting, or that a count outlasts a crowd.
+- That a stronger newcomer does displace a resident, which one it displaces, and which free row is given out.
+- That identifiers are spread evenly over the shared rows, and that the hash stays the same.
+- `with_batch` is proved to finish its batch only for the closures that this package passes it. That it does so when training fails is tested.
 
-The tests compare overlapping batches with a plain version that counts exactly, and check the rules on a million rows. Indexes and counters that aren't proved safe are checked at run time.
+The tests compare overlapping batches with a plain version that counts exactly, and check the rules on a million rows.
