@@ -117,6 +117,16 @@ test "a row can't be displaced until every batch that uses it is finished" {
   expect items.see(2, 1) == [Reset { row: 0, id: 2 }]
 }
 
+test "an open batch holds only its own rows" {
+  var items = new_table(2)
+  held = items.look_up([1, 1, 1])
+  _ = items.see(2, 3)
+  expect items.see(3, 4) == [Reset { row: 1, id: 3 }]
+  for _ in 0..3 { items.age() }
+  expect items.owner(0) == 1 and items.owner(1) is none
+  items.finish(take held)
+}
+
 data Diverged {}
 
 test "with_batch finishes its batch, whether or not training fails" {

@@ -31,3 +31,12 @@ test "finishing a batch on a copy of its table releases its rows only there" {
   snapshot.with_batch([2, 2, 2, 2], next => { expect next.resets == [Reset { row: 0, id: 2 }] })
   items.with_batch([2, 2, 2, 2], next => { expect next.resets == [] })
 }
+
+test "a copy that's made while a batch is open goes on reclaiming the other rows" {
+  var items = Table(Settings(2, 1))
+  batch = items.look_up([1, 1, 1])
+  var snapshot = copy items
+  items.finish(take batch)
+  snapshot.with_batch([2, 2, 2], next => { expect next.resets == [Reset { row: 1, id: 2 }] })
+  snapshot.with_batch([3, 3, 3, 3], next => { expect next.resets == [Reset { row: 1, id: 3 }] })
+}
