@@ -3,14 +3,13 @@ import admission { Batch, Reset, Settings, Table }
 import random
 import ./traffic
 
-data PlainBatch { ids: List<u64>, is_open: Bool = true }
-
 data PlainTable {
   settings: Settings,
   owners: List<u64?>,
   free: List<Int>,
   counts: Map<u64, Int> = Map(),
-  batches: List<PlainBatch> = [],
+  // The identifiers that each unfinished batch was given a private row for.
+  open_batches: List<List<u64>> = [],
   rows_challenged: Int = 0,
   sightings: Int = 0,
 }
@@ -24,13 +23,10 @@ fn PlainTable.count(self, id: u64) -> Int { @counts.get(id) else 0 }
 
 fn PlainTable.resident(self, row: Int) -> u64 { @owners[row] else panic("no row is free") }
 
-fn PlainTable.is_in_use(self, id: u64) -> Bool {
-  oldest_open = @batches.find_where(batch => batch.is_open) else return false
-  @batches[oldest_open..].any(batch => batch.ids.has(id))
-}
+fn PlainTable.is_in_use(self, id: u64) -> Bool { @open_batches.any(ids => ids.has(id)) }
 
 fn PlainTable.look_up(edit self, ids: [u64]) -> List<Reset> {
-  @batches.push(PlainBatch { ids })
+  @open_batches.push(ids)
   var candidates = List<u64>(), resets = List<Reset>()
   for id in ids {
     @counts.increment(id)
@@ -45,6 +41,7 @@ fn PlainTable.look_up(edit self, ids: [u64]) -> List<Reset> {
     resets.push(Reset { row: u32(row), id })
   }
 
+  @open_batches[@open_batches.size - 1].retain(id => @owners.has(id))
   @sightings += ids.size
   if @settings.aging_period is some(period) and @sightings >= period { @age() }
   resets
@@ -56,11 +53,6 @@ fn PlainTable.challenge(edit self, id: u64) -> Int? {
   idle = rows.filter(row => not @is_in_use(@resident(row)))
   weakest = try idle.min_by(row => @count(@resident(row)))
   if @count(id) > @count(@resident(weakest)) { weakest } else { none }
-}
-
-fn PlainTable.finish(edit self, position: Int) {
-  open = List.filled_by(@batches.size, at => at).filter(at => @batches[at].is_open)
-  @batches[open[position]].is_open = false
 }
 
 fn PlainTable.age(edit self) {
@@ -94,7 +86,7 @@ test "with room in probation, the table agrees with the plain version" (seed: u6
       }
       :finish(position) => {
         items.finish(open.remove(position))
-        plain.finish(position)
+        plain.open_batches.remove(position)
       }
       :age => {
         items.age()
