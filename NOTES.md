@@ -7,7 +7,7 @@
 ## Rules that must always hold
 1. No two admitted identifiers ever share a private row.
 2. An identifier keeps one row throughout a batch.
-3. A row that an unfinished batch uses is never freed or given to another identifier.
+3. A row that an unfinished batch uses is never freed or given to another identifier, and a batch holds no other rows.
 4. A newcomer displaces a resident only when its aged count is strictly higher.
 5. Nobody trains on another identifier's weights: a batch reports exactly the rows that got a new owner.
 6. An identifier earns a private row only by being seen often enough, and no row is ever lost to the table.
@@ -18,9 +18,8 @@
 - With no row free, each sighting at or above the admit count challenges the next eight rows in rotation, and displaces the weakest idle one that it beats. A weaker resident elsewhere may stay.
 - A resident keeps the count that it had in probation. One that's displaced or freed starts again from 0.
 - A row is reported for resetting when it gets an owner, including its first, and not when it's freed.
-- A finished batch's rows stay in use until every earlier batch is finished too.
 - A table knows its batches by a random 63-bit token in each. Finishing another table's batch panics, and releases nothing.
-- A copy of a table has the batches that were open when it was made. Such a batch can be finished on either, and stays open on the other for good, so copy a table between batches if both will go on training.
+- A copy of a table has the batches that were open when it was made. Such a batch can be finished on either, and holds its own rows on the other for good, so copy a table between batches if both will go on training.
 - Automatic aging comes at the end of the lookup that completes a period, and only once, however large the batch is. Any aging starts a new period.
 - A newcomer's count stops at 65,535, so it can't displace a resident with that count or more until aging lowers it.
 - The same settings and calls always give the same rows.

@@ -53,7 +53,7 @@ With the defaults, a table takes about 62 bytes for each private row. bench/main
 These hold for any settings and any order of calls, for each call that returns. `stet doc admission.stet --list-claims` prints the claims.
 
 - **Rows.** `look_up` and `peek` return the private row that each identifier owns, or its shared row if it owns none. So an identifier has one row throughout a batch, and no two share a private row. No identifier owns two rows, and every call leaves every resident in the index.
-- **Rows in use.** A batch marks all of its private rows, and while it's open no call frees, reassigns or unmarks them. Only `finish` closes it. That returns only for a batch whose number and token are open on this table, and closes no other. proved.stet also states this from a trainer's side, for one pattern of overlapping batches.
+- **Rows in use.** A row is in use just while a batch that was given it is open, and no call frees or reassigns it then. Only `finish` closes a batch. That returns only for a batch whose number and token are open on this table, and closes no other. proved.stet also states this from a trainer's side, for one pattern of overlapping batches.
 - **Resets.** A batch lists exactly the rows that got a new owner, each once and with that owner's identifier.
 - **Admission.** A newcomer gets a row only if its count in probation has reached `admit_count`. It displaces a resident only if that count is strictly higher than the resident's, and the resident is neither in the batch nor in use.
 - **Counts.** A resident's count rises by exactly its sightings. A newcomer's starts at 0, and rises by no more than the sightings of newcomers with its bucket and fingerprint, so a collision can still admit it early. Aging halves both, and a lookup ages the table just when it completes a period.

@@ -64,23 +64,25 @@ pub type Table {
   private_rows: PrivateRows,
   batches: OpenBatches,
   sightings_since_aging: Size = 0,
-} where private_rows.size() == settings.private_rows
+}
+  where private_rows.size() == settings.private_rows
+    and batches.row_count() == settings.private_rows
   // The index has every resident, and nothing else.
   claim @index.hashes().size == @settings.private_rows
   claim every row in 0..@settings.private_rows {
     @index.hashes()[row] == @settings.indexed_as(@private_rows.resident(row))
   }
+  // Every row that's in use has an owner.
+  claim every row in 0..@settings.private_rows { not @is_in_use(row) or @owner(row) is not none }
   // No identifier has two rows.
   claim @private_rows.has_distinct_owners()
-  // No row is marked by a batch that's yet to come, which would keep it from being reclaimed.
-  claim every row in 0..@settings.private_rows { not @is_marked(row, @batches.next) }
-  // No call frees or reassigns a row that an open batch has marked, or takes away its mark.
+  // No call frees or reassigns a row that an open batch uses.
   claim every method {
     @settings == old @settings and keeps_rows_in_use(old self, self)
   }
-  // Only `finish` closes a batch that was already open.
-  claim every method except [finish] {
-    every open in old @batches.tickets { @batches.tickets.has(open) }
+  // Only `finish` closes a batch that was already open, or changes its rows.
+  claim every pub method except [finish] {
+    every open in old @batches.list { @batches.list.has(open) }
   }
 
 spec fn Settings.indexed_as(self, resident: Resident?) -> Hash? { @hash((try resident).id) }
@@ -107,13 +109,15 @@ spec fn Table.are_consistent(self, rows: [u32], ids: [u64]) -> Bool {
   }
 }
 
-// Whether the row is marked as used by this batch, or by one that came after it.
-spec fn Table.is_marked(self, row: Int, batch: Size) -> Bool {
-  @private_rows.resident(row) is some(resident) and resident.last_batch >= batch
-}
+spec fn Table.is_in_use(self, row: Int) -> Bool { @batches.is_listed(row) }
 
-spec fn Table.is_in_use(self, row: Int) -> Bool {
-  any open in @batches.tickets { @is_marked(row, open.number) }
+// Whether this batch is open, and its private rows are in use because of it.
+pub spec fn Table.is_open(self, batch: Batch) -> Bool {
+  any open in @batches.list {
+    open.ticket == batch.ticket and every row in batch.rows {
+      row >= @settings.private_rows or open.rows.any(used => used == row)
+    }
+  }
 }
 
 spec fn Table.completes_period(self, ids: [u64]) -> Bool {
@@ -138,23 +142,29 @@ spec fn halved_if(ages: Bool, count: Int) -> Int {
   if ages { count / 2 } else { count }
 }
 
-spec fn Table.is_newest_batch(self, ticket: Ticket) -> Bool {
-  @batches.tickets.has(ticket) and every open in @batches.tickets { open.number <= ticket.number }
+// Whether the newest open batch uses this row.
+spec fn Table.is_held(self, row: Int) -> Bool {
+  @batches.list.last() is some(newest) and newest.rows.any(used => used == row)
+}
+
+// Whether the same batches are open, and only the newest one's rows differ.
+spec fn has_same_batches(before: Table, after: Table) -> Bool {
+  size = before.batches.list.size
+  size > 0
+    and after.batches.list.size == size
+    and after.batches.list[size - 1].ticket == before.batches.list[size - 1].ticket
+    and every at in 0..size - 1 { after.batches.list[at] == before.batches.list[at] }
 }
 
 spec fn keeps_rows_in_use(before: Table, after: Table) -> Bool {
   every row in 0..before.settings.private_rows {
-    every open in before.batches.tickets {
-      if before.is_marked(row, open.number) {
-        after.is_marked(row, open.number) and after.owner(row) == before.owner(row)
-      }
-    }
+    if before.is_in_use(row) { after.owner(row) == before.owner(row) }
   }
 }
 
 pub fn Table.new(settings: Settings) -> Table {
   claim result.settings == settings
-    and result.batches.tickets == []
+    and result.batches.list == []
     and result.sightings_since_aging == 0
   claim every id: u64 { result.is_newcomer(id) and result.probation_count(id) == 0 }
 
@@ -163,7 +173,7 @@ pub fn Table.new(settings: Settings) -> Table {
     probation: Probation(settings.probation_slots),
     index: RowIndex(settings.private_rows),
     private_rows: PrivateRows(settings.private_rows),
-    batches: OpenBatches(),
+    batches: OpenBatches(settings.private_rows),
   }
 }
 
@@ -236,11 +246,14 @@ pub fn Table.look_up(edit self, ids: [u64]) -> Batch uses Random {
   claim @are_rows_of(result.rows, ids)
   claim @are_consistent(result.rows, ids)
 
-  // The batch is open, and has marked each of its private rows.
-  claim @batches.tickets == old @batches.tickets + [result.ticket]
-  claim not (old @batches.tickets).has(result.ticket)
-  claim every row in result.rows {
-    row >= @settings.private_rows or @is_marked(row, result.ticket.number)
+  // One more batch is open, which uses just the private rows that are returned.
+  claim @batches.list.last() is some(newest)
+    and newest.ticket == result.ticket
+    and @batches.list == before.batches.list + [newest]
+  claim every open in before.batches.list { open.ticket != result.ticket }
+  claim @is_open(result)
+  claim every row in 0..@settings.private_rows {
+    @is_held(row) == result.rows.any(used => used == row)
   }
 
   // A resident that isn't displaced has each sighting counted, and is freed only if it's idle and
@@ -274,15 +287,26 @@ pub fn Table.look_up(edit self, ids: [u64]) -> Batch uses Random {
 
   claim @sightings_since_aging == if ages { 0 } else { before.sightings_since_aging + ids.size }
 
-  ticket = @batches.open()
   var rows = @peek(ids)
 
   // The residents come first, so that no newcomer can displace one that appears later in the batch.
-  positions = @count_residents(rows, ticket)
+  (ticket, positions) = @open_batch(rows)
   prove every row in 0..@settings.private_rows {
     if before.owner(row) is some(id) {
       rows.count(seen => seen == row) == ids.count(seen => seen == id)
     }
+  }
+
+  prove every at, id in ids {
+    before.is_newcomer(id) or (before.owner(rows[at]) == id and @is_held(rows[at]))
+  }
+
+  prove every row in 0..@settings.private_rows {
+    @is_held(row) == (before.owner(row) is some(id) and ids.has(id))
+  }
+
+  prove every row in 0..@settings.private_rows {
+    @is_in_use(row) == (before.is_in_use(row) or @is_held(row))
   }
 
   newcomers = positions.map(at => ids[at])
@@ -293,7 +317,12 @@ pub fn Table.look_up(edit self, ids: [u64]) -> Batch uses Random {
 
   candidates = @count_newcomers(newcomers)
   prove every id: u64 { @probation_count(id) <= before.earned_count(id, ids) }
-  resets = @admit(candidates, ticket)
+  resets = @admit(candidates)
+  prove every reset in resets {
+    every id in ids { before.owner(reset.row) != id }
+  }
+
+  prove every at, id in ids { before.is_newcomer(id) or @owner(rows[at]) == id }
 
   // The newcomers' rows are settled only after the last admission, so that an identifier which
   // earns its row late in the batch has that row from the start.
@@ -309,9 +338,12 @@ pub fn Table.look_up(edit self, ids: [u64]) -> Batch uses Random {
   }
 
   prove @are_rows_of(rows, ids)
-  prove every row in rows {
-    row >= @settings.private_rows or @is_marked(row, ticket.number)
+  proof rows_follow_owners(self, rows, ids)
+  prove every row in 0..@settings.private_rows {
+    @is_held(row) == (@owner(row) is some(id) and ids.has(id))
   }
+
+  prove every row in 0..@settings.private_rows { @is_held(row) == rows.any(used => used == row) }
 
   prove every row in 0..@settings.private_rows {
     if before.owner(row) is some(id) and resets.all(reset => reset.row != row) {
@@ -319,20 +351,19 @@ pub fn Table.look_up(edit self, ids: [u64]) -> Batch uses Random {
     }
   }
 
-  // Aging comes last, when this batch's rows are already marked as in use.
+  // Aging comes last, when this batch's rows are already in use.
   @sightings_since_aging += ids.size
   if @settings.aging_period is some(period) and @sightings_since_aging >= period { @age() }
 
   Batch { rows, resets, ticket }
 }
 
-// Says that the batch's weights have been updated, so its rows may be reclaimed. If an earlier
-// batch is still open, they stay in use until that one is finished too. This panics, and
-// releases nothing, if the batch came from another table.
+// Says that the batch's weights have been updated, so its rows may be reclaimed once no other open
+// batch uses them. This panics, and releases nothing, if the batch came from another table.
 pub fn Table.finish(edit self, take batch: Batch) {
   // It returns only for one of this table's open batches, and closes just that one.
-  claim (old @batches.tickets).has(batch.ticket)
-  claim @batches.tickets == (old @batches.tickets).filter(open => open != batch.ticket)
+  claim any open in old @batches.list { open.ticket == batch.ticket }
+  claim @batches.list == (old @batches.list).filter(open => open.ticket != batch.ticket)
 
   // It changes no owner or count.
   claim @private_rows == old @private_rows and @probation == old @probation
@@ -344,7 +375,7 @@ pub fn Table.finish(edit self, take batch: Batch) {
 
 // Looks up a batch, passes it to `train`, and finishes it even if `train` fails.
 pub fn Table.with_batch<E>(edit self, ids: [u64], train: fn(Batch) fails E) fails E uses Random {
-  claim @batches.tickets == old @batches.tickets
+  claim @batches.list == old @batches.list
 
   batch = @look_up(ids)
   train(batch) catch failure {
@@ -369,7 +400,7 @@ pub fn Table.age(edit self) {
   claim never panics
 
   @probation.age()
-  freed = @private_rows.age(@batches.oldest())
+  freed = @private_rows.age(@batches)
   spec indexed = @index.hashes()
   for at, entry in freed {
     invariant @index.hashes().size == indexed.size
@@ -434,13 +465,15 @@ pub simd fn Table.peek(self, ids: [u64]) -> List<u32> {
   rows
 }
 
-// Counts each use of a private row, and returns the positions of the shared ones.
-fn Table.count_residents(edit self, rows: [u32], batch: Ticket) -> List<Int> {
-  proved require @is_newest_batch(batch)
-  claim result == range_list(0, rows.size).filter(at => rows[at] >= @settings.private_rows)
-  claim every row in rows {
-    row >= @settings.private_rows or @is_marked(row, batch.number)
-  }
+// Opens a batch that uses the private rows among these, and counts their residents' sightings.
+// Returns its ticket, and the positions of the shared rows.
+fn Table.open_batch(edit self, rows: [u32]) -> (Ticket, List<Int>) {
+  claim result.1 == range_list(0, rows.size).filter(at => rows[at] >= @settings.private_rows)
+  claim @batches.list.last() is some(newest)
+    and newest.ticket == result.0
+    and @batches.list == old @batches.list + [newest]
+  claim every open in old @batches.list { open.ticket != result.0 }
+  claim every row in 0..@settings.private_rows { @is_held(row) == rows.any(used => used == row) }
 
   claim every row in 0..@settings.private_rows {
     @owner(row) == (old self).owner(row)
@@ -465,9 +498,10 @@ fn Table.count_residents(edit self, rows: [u32], batch: Ticket) -> List<Int> {
     private_count += Int(row < @settings.private_rows)
   }
 
-  @private_rows.record(private[..private_count], batch.number)
+  private.truncate(private_count)
   positions.truncate(rows.size - private_count)
-  positions
+  @private_rows.record(private)
+  (@batches.open(private), positions)
 }
 
 // Counts each newcomer, and returns it once for each sighting at or above the admit count.
@@ -503,8 +537,8 @@ simd fn Table.count_newcomers(edit self, newcomers: [u64]) -> List<u64> {
   candidates
 }
 
-fn Table.admit(edit self, candidates: [u64], batch: Ticket) -> List<Reset> {
-  proved require @is_newest_batch(batch)
+fn Table.admit(edit self, candidates: [u64]) -> List<Reset> {
+  proved require @batches.list.size > 0
   proved require every id in candidates { @is_newcomer(id) }
   claim every row in 0..@settings.private_rows {
     @private_rows.resident(row) == (old @private_rows).resident(row)
@@ -513,8 +547,18 @@ fn Table.admit(edit self, candidates: [u64], batch: Ticket) -> List<Reset> {
 
   claim every reset in result {
     @owner(reset.row) == reset.id
-      and @is_marked(reset.row, batch.number)
+      and not (old self).is_in_use(reset.row)
       and candidates.has(reset.id)
+  }
+
+  // The newest batch uses each row that's given out.
+  claim every row in 0..@settings.private_rows {
+    @is_in_use(row) == ((old self).is_in_use(row) or result.any(reset => reset.row == row))
+  }
+
+  claim has_same_batches(old self, self)
+  claim every row in 0..@settings.private_rows {
+    @is_held(row) == ((old self).is_held(row) or result.any(reset => reset.row == row))
   }
 
   claim result.all_distinct(reset => reset.row)
@@ -536,7 +580,6 @@ fn Table.admit(edit self, candidates: [u64], batch: Ticket) -> List<Reset> {
       and every id in candidates { @probation_count(id) < @settings.admit_count }
   }
 
-  oldest_open = @batches.oldest()
   var resets = List<Reset>()
   for at, id in candidates {
     // Once the free rows have run out, none comes back.
@@ -550,8 +593,7 @@ fn Table.admit(edit self, candidates: [u64], batch: Ticket) -> List<Reset> {
     }
 
     invariant every row in 0..@settings.private_rows {
-      @private_rows.resident(row) == (old @private_rows).resident(row)
-        or @is_marked(row, batch.number)
+      @private_rows.resident(row) == (old @private_rows).resident(row) or @is_held(row)
     }
 
     invariant every candidate in candidates {
@@ -564,11 +606,12 @@ fn Table.admit(edit self, candidates: [u64], batch: Ticket) -> List<Reset> {
     count = @probation.count(hash)
     if count < @settings.admit_count { continue }
 
-    newcomer = Resident { id, count, last_batch: batch.number }
-    Placement { row, displaced } = @private_rows.place(newcomer, oldest_open) else continue
+    Placement { row, displaced } =
+      @private_rows.place(Resident { id, count }, @batches) else continue
     if displaced is some(resident) { @index.remove(@settings.hash(resident.id), row) }
     @index.insert(hash, row)
     @probation.forget(hash)
+    @batches.add_to_newest(row)
     resets.push(Reset { row, id })
   }
 
@@ -579,6 +622,15 @@ fn Settings.hash(self, id: u64) -> Hash { Hash(id, @seed) }
 
 fn Table.shared_row_for(self, hash: Hash) -> u32 {
   u32(@settings.private_rows + hash.pick(@settings.shared_rows))
+}
+
+// A private row is among a batch's rows just if its owner is among the identifiers.
+proof fn rows_follow_owners(items: Table, rows: [u32], ids: [u64]) {
+  require items.are_rows_of(rows, ids)
+  claim items.are_consistent(rows, ids)
+  claim every row in 0..items.settings.private_rows {
+    rows.any(used => used == row) == (items.owner(row) is some(id) and ids.has(id))
+  }
 }
 
 // Picking items by their filtered positions is the same as filtering the items.

@@ -17,8 +17,15 @@ pub fn open_batch_is_undisturbed(
   held = items.look_up(held_ids)
   later = items.look_up(later_ids)
   items.finish(take later)
+  prove items.is_open(held)
   items.finish(take earlier)
+  prove items.is_open(held)
   items.age()
+  prove items.is_open(held)
+  prove every at, row in held.rows {
+    row >= items.settings.private_rows or items.owner(row) == held_ids[at]
+  }
+
   next = items.look_up(next_ids)
 
   // The next batch wipes none of the held rows, and trains nobody else on a private one.

@@ -1,51 +1,93 @@
-// Numbers the batches, and remembers which are unfinished.
-//
-// A row counts as in use if it was last used by the oldest unfinished batch or a later one. So
-// finishing a batch doesn't have to visit its rows.
+// Remembers the unfinished batches, and the private rows that each one uses.
 
 // Every table numbers its batches from 0, so the token tells whose a batch is. It has to be random,
 // since two tables may have had the same settings and calls, and it's drawn for each batch, since
 // one table may be a copy of the other.
 pub type Ticket { pub readonly number: Size, token: Int }
 
-pub type OpenBatches { pub readonly tickets: List<Ticket>, pub readonly next: Size }
-  claim every ticket in @tickets { ticket.number < @next }
+// A row may be listed more than once.
+pub data OpenBatch { ticket: Ticket, rows: List<u32> }
 
-pub fn OpenBatches.new() -> OpenBatches { OpenBatches { tickets: [], next: 0 } }
+pub type OpenBatches {
+  // The oldest comes first.
+  pub readonly list: List<OpenBatch> = [],
+  // How many times each private row is listed in them.
+  uses: List<Size>,
+  next: Size = 0,
+}
+  claim every at, batch in @list {
+    batch.ticket.number < @next
+      and every i in 0..at { @list[i].ticket.number < batch.ticket.number }
+  }
+  claim every batch in @list {
+    every row in batch.rows { row < @uses.size }
+  }
+  claim every row in 0..@uses.size { @uses[row] == times_listed(@list, row) }
 
-pub fn OpenBatches.open(edit self) -> Ticket {
-  claim @tickets == old @tickets + [result]
-  claim every earlier in old @tickets { earlier.number < result.number }
+spec fn times_listed(batches: [OpenBatch], row: Int) -> Int {
+  batches.sum(batch => batch.rows.count(used => used == row))
+}
+
+pub spec fn OpenBatches.is_listed(self, row: Int) -> Bool {
+  any batch in @list { batch.rows.any(used => used == row) }
+}
+
+pub fn OpenBatches.new(row_count: Size) -> OpenBatches {
+  OpenBatches { uses: List.filled(row_count, 0) }
+}
+
+pub fn OpenBatches.row_count(self) -> Size { @uses.size }
+
+pub fn OpenBatches.is_in_use(self, row: Size) -> Bool {
+  require row < @row_count()
+  claim result == @is_listed(row)
+
+  @uses[row] > 0
+}
+
+pub fn OpenBatches.open(edit self, take rows: List<u32>) -> Ticket {
+  proved require every row in rows { row < @row_count() }
+  claim @list == old @list + [OpenBatch { ticket: result, rows: old rows }]
+  claim every earlier in old @list { earlier.ticket != result }
 
   ticket = Ticket { number: @next, token: Random.below(Int.max_value()) }
   @next += 1
-  @tickets.push(ticket)
+  for row in rows { @uses[row] += 1 }
+  @list.push(OpenBatch { ticket, rows })
   ticket
 }
 
+pub fn OpenBatches.add_to_newest(edit self, row: u32) {
+  proved require @list.size > 0 and row < @row_count()
+
+  @list[@list.size - 1].rows.push(row)
+  @uses[row] += 1
+}
+
 pub fn OpenBatches.close(edit self, ticket: Ticket) {
-  if not @tickets.has(ticket) {
-    panic("a batch has to be finished on the table that it came from")
+  claim any batch in old @list { batch.ticket == ticket }
+  claim @list == (old @list).filter(batch => batch.ticket != ticket)
+
+  at = @list.find_where(batch => batch.ticket == ticket)
+    else panic("a batch has to be finished on the table that it came from")
+  closed = @list.remove(at)
+  for done, row in closed.rows {
+    invariant every other in 0..@uses.size {
+      @uses[other] == times_listed(@list, other) + closed.rows[done..].count(used => used == other)
+    }
+
+    @uses[row] -= 1
   }
-
-  @tickets.retain(open => open != ticket)
 }
 
-// Every batch with a lower number than this one is finished.
-pub fn OpenBatches.oldest(self) -> Size {
-  claim every ticket in @tickets { result <= ticket.number }
-
-  @tickets.min_by(ticket => ticket.number)?.number else @next
-}
-
-test "the oldest batch holds the mark until it's closed" {
-  var batches = OpenBatches()
-  tickets = List.filled_by(3, _ => batches.open())
-  expect tickets.map(ticket => ticket.number) == [0, 1, 2]
-  batches.close(tickets[1])
-  expect batches.oldest() == 0
-  batches.close(tickets[0])
-  expect batches.oldest() == 2
-  batches.close(tickets[2])
-  expect batches.oldest() == 3
+test "a row is in use until the last batch that lists it is closed" {
+  var batches = OpenBatches(3)
+  first = batches.open([0, 1, 1])
+  second = batches.open([1])
+  batches.add_to_newest(2)
+  expect batches.uses == [1, 3, 1]
+  batches.close(second)
+  expect [0, 1, 2].map(row => batches.is_in_use(row)) == [true, true, false]
+  batches.close(first)
+  expect batches.uses == [0, 0, 0]
 }

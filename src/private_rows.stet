@@ -1,12 +1,11 @@
 // The exact entry of each private row. Only this module changes who owns a row.
+import ./open_batches { OpenBatches }
 
 // A newcomer challenges this many residents. Finding the weakest of them all would mean keeping
 // them in order, which every lookup would pay for.
 const sample_size = 8
 
-pub data Resident { id: u64, count: Size, last_batch: Size }
-
-fn Resident.is_in_use(self, oldest_open: Size) -> Bool { @last_batch >= oldest_open }
+pub data Resident { id: u64, count: Size }
 
 pub type PrivateRows {
   residents: List<Resident?>,
@@ -55,32 +54,31 @@ pub spec fn PrivateRows.has_distinct_owners(self) -> Bool {
 
 pub inline fn PrivateRows.prefetch(self, row: u32) { @residents.prefetch(row) }
 
-// Counts a sighting of each row's resident, and marks the row as used by this batch.
-pub inline fn PrivateRows.record(edit self, rows: [u32], batch: Size) {
+// Counts a sighting of each row's resident.
+pub inline fn PrivateRows.record(edit self, rows: [u32]) {
   claim every row, before in old @residents {
-    is_recorded(before, @residents[row], rows.count(seen => seen == row), batch)
+    is_recorded(before, @residents[row], rows.count(seen => seen == row))
   }
 
   for row in rows {
     edit resident = @residents[row] else panic("a lookup never returns a free row")
     resident.count += 1
-    resident.last_batch = batch
   }
 }
 
-spec fn is_recorded(before: Resident?, after: Resident?, sightings: Int, batch: Size) -> Bool {
+spec fn is_recorded(before: Resident?, after: Resident?, sightings: Int) -> Bool {
   if sightings == 0 { return after == before }
   before is some(was)
     and after is some(now)
     and now.id == was.id
     and now.count == was.count + sightings
-    and now.last_batch == batch
 }
 
 pub data Placement { row: u32, displaced: Resident? }
 
 // Gives the newcomer a free row, or else tries to displace a weaker resident.
-pub fn PrivateRows.place(edit self, newcomer: Resident, oldest_open: Size) -> Placement? {
+pub fn PrivateRows.place(edit self, newcomer: Resident, batches: OpenBatches) -> Placement? {
+  proved require batches.row_count() == @size()
   claim if old @free.size > 0 { result is some(placed) and placed.displaced is none }
   claim if result is some(placed) {
     @resident(placed.row) == newcomer and placed.displaced == (old self).resident(placed.row)
@@ -93,28 +91,28 @@ pub fn PrivateRows.place(edit self, newcomer: Resident, oldest_open: Size) -> Pl
   // A resident loses its row only if it's idle, and only to a strictly higher count.
   claim every row, before in old @residents {
     if before is some(resident) and @residents[row] != before {
-      resident.last_batch < oldest_open and newcomer.count > resident.count
+      not batches.is_listed(row) and newcomer.count > resident.count
     }
   }
 
-  row = try (@free.pop() else @find_weaker(newcomer.count, oldest_open))
+  row = try (@free.pop() else @find_weaker(newcomer.count, batches))
   Placement { row, displaced: replace(edit @residents[row], newcomer) }
 }
 
 // Looks at the next few rows, and returns the idle one with the lowest count below `count`.
-fn PrivateRows.find_weaker(edit self, count: Size, oldest_open: Size) -> u32? {
+fn PrivateRows.find_weaker(edit self, count: Size, batches: OpenBatches) -> u32? {
   var weakest: u32? = none, lowest = count
   for _ in 0..min(sample_size, @size()) {
     invariant lowest <= count
 
     // Whichever row is chosen so far is one that the newcomer may displace.
     invariant if weakest is some(row) {
-      @resident(row) is some(found) and found.count < count and found.last_batch < oldest_open
+      @resident(row) is some(found) and found.count < count and not batches.is_listed(row)
     }
 
     if @residents[@hand] is some(resident)
         and resident.count < lowest
-        and not resident.is_in_use(oldest_open) {
+        and not batches.is_in_use(@hand) {
       weakest = u32(@hand)
       lowest = resident.count
     }
@@ -128,12 +126,15 @@ fn PrivateRows.find_weaker(edit self, count: Size, oldest_open: Size) -> u32? {
 pub data Freed { row: u32, id: u64 }
 
 // Halves every count, rounding down, and frees each idle row whose count is then 0.
-pub fn PrivateRows.age(edit self, oldest_open: Size) -> List<Freed> {
-  claim every row, before in old @residents { @residents[row] == aged(before, oldest_open) }
+pub fn PrivateRows.age(edit self, batches: OpenBatches) -> List<Freed> {
+  proved require batches.row_count() == @size()
+  claim every row, before in old @residents {
+    @residents[row] == aged(before, batches.is_listed(row))
+  }
 
   // A row that's in use keeps its owner, however low its count is.
   claim every row, before in old @residents {
-    if before is some(resident) and resident.last_batch >= oldest_open { @holds(row, resident.id) }
+    if before is some(resident) and batches.is_listed(row) { @holds(row, resident.id) }
   }
 
   // It returns each row that it freed, once, with the owner that it had.
@@ -152,7 +153,7 @@ pub fn PrivateRows.age(edit self, oldest_open: Size) -> List<Freed> {
   for row in 0..@size() {
     edit resident = @residents[row] else continue
     resident.count /= 2
-    if resident.count == 0 and not resident.is_in_use(oldest_open) {
+    if resident.count == 0 and not batches.is_in_use(row) {
       freed.push(Freed { row: u32(row), id: resident.id })
       @residents[row] = none
       @free.push(u32(row))
@@ -162,8 +163,8 @@ pub fn PrivateRows.age(edit self, oldest_open: Size) -> List<Freed> {
   freed
 }
 
-spec fn aged(before: Resident?, oldest_open: Size) -> Resident? {
+spec fn aged(before: Resident?, is_in_use: Bool) -> Resident? {
   resident = try before
-  if resident.count < 2 and resident.last_batch < oldest_open { return none }
+  if resident.count < 2 and not is_in_use { return none }
   Resident { ..resident, count: resident.count / 2 }
 }
