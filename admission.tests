@@ -44,6 +44,12 @@ test "an identifier that's admitted partway through a batch has its row througho
   expect resets == [Reset { row: 0, id: 7 }]
 }
 
+test "a newcomer that has earned a free row gets it, whatever follows in the batch" {
+  var items = new_table(2)
+  crowd = List.filled_by(100, n => u64(100 + n))
+  expect items.run([7, 7, 7] + crowd).1 == [Reset { row: 0, id: 7 }]
+}
+
 test "identifiers with one fingerprint share a count, but never a private row" {
   (first, second) = twins()
   var items = new_table(2)
@@ -202,5 +208,13 @@ test "a newcomer whose counter is full displaces nobody that it only ties with" 
   _ = items.see(1, 65_535)
   expect items.see(2, 70_000) == []
   items.age()  // Both counts are now 32,767.
+  expect items.see(2, 1) == [Reset { row: 0, id: 2 }]
+}
+
+test "a resident's count has all of its first batch, even beyond a probation counter's limit" {
+  var items = new_table(1)
+  _ = items.see(1, 100_000)
+  items.age()
+  expect items.see(2, 50_000) == []
   expect items.see(2, 1) == [Reset { row: 0, id: 2 }]
 }
