@@ -1,3 +1,5 @@
+import random
+
 fn new_table(private_rows: RowCount) -> Table {
   Table(Settings { ..Settings(private_rows, 4), aging_period: none })
 }
@@ -217,4 +219,22 @@ test "a resident's count has all of its first batch, even beyond a probation cou
   items.age()
   expect items.see(2, 50_000) == []
   expect items.see(2, 1) == [Reset { row: 0, id: 2 }]
+}
+
+test "with rows to spare, owners and counts don't depend on how sightings are batched" (seed: u64) {
+  var rng = random.new(seed)
+  settings = Settings {
+    ..Settings(60, 4),
+    admit_count: u16(1 + rng.below(5)),
+    probation_slots: 1 + rng.below(24),
+    aging_period: none,
+  }
+
+  var together = Table(settings), apart = Table(settings)
+  for _ in 0..3 {
+    runs = List.filled_by(rng.below(80), _ => (u64(rng.below(60)), 1 + rng.below(1 + rng.below(5))))
+    ids = runs.flat_map(((id, times)) => List.filled(times, id))
+    expect together.run(ids).1 == ids.flat_map(id => apart.run([id]).1)
+    expect together.private_rows == apart.private_rows
+  }
 }
