@@ -14,7 +14,7 @@
 
 ## Other rules that a user would notice
 - An identifier that earns its row partway through a batch has it for the whole batch. An earlier batch that's still open keeps the shared row that it was given.
-- Newcomers are admitted in the order that they reach the admit count, and each competes with its count at the end of the batch.
+- A newcomer is admitted at the sighting that earns it a row, and competes with the count that it has then. The rest of its sightings in the batch count as a resident's.
 - With no row free, each sighting at or above the admit count challenges the next eight rows in rotation, and displaces the weakest idle one that it beats. A weaker resident elsewhere may stay.
 - A resident keeps the count that it had in probation. One that's displaced or freed starts again from 0.
 - A row is reported for resetting when it gets an owner, including its first, and not when it's freed.

@@ -272,8 +272,8 @@ pub fn Table.look_up(edit self, ids: [u64]) -> Batch uses Random {
   }
 
   claim every reset in result.resets {
-    @count_in(reset.row) <= halved_if(ages, before.earned_count(reset.id, ids))
-      and @probation_count(reset.id) == 0
+    @count_in(reset.row) + @probation_count(reset.id)
+      <= halved_if(ages, before.earned_count(reset.id, ids))
   }
 
   // While a row is free, nobody is displaced, and nobody who has reached the admit count is left
@@ -315,9 +315,15 @@ pub fn Table.look_up(edit self, ids: [u64]) -> Batch uses Random {
     filter_by_position(ids, id => before.is_newcomer(id), ids.size)
   }
 
-  candidates = @count_newcomers(newcomers)
+  resets = @count_newcomers(newcomers)
   prove every id: u64 { @probation_count(id) <= before.earned_count(id, ids) }
-  resets = @admit(candidates)
+  prove every reset in resets {
+    earned = before.earned_count(reset.id, ids)
+    earned >= @settings.admit_count
+      and earned > before.count_in(reset.row)
+      and earned >= @count_in(reset.row) + @probation_count(reset.id)
+  }
+
   prove every reset in resets {
     every id in ids { before.owner(reset.row) != id }
   }
@@ -344,6 +350,10 @@ pub fn Table.look_up(edit self, ids: [u64]) -> Batch uses Random {
   }
 
   prove every row in 0..@settings.private_rows { @is_held(row) == rows.any(used => used == row) }
+
+  prove @batches.list.last() is some(newest) and newest.ticket == ticket and every row in rows {
+    row >= @settings.private_rows or newest.rows.any(used => used == row)
+  }
 
   prove every row in 0..@settings.private_rows {
     if before.owner(row) is some(id) and resets.all(reset => reset.row != row) {
@@ -504,118 +514,115 @@ fn Table.open_batch(edit self, rows: [u32]) -> (Ticket, List<Int>) {
   (@batches.open(private), positions)
 }
 
-// Counts each newcomer, and returns it once for each sighting at or above the admit count.
-simd fn Table.count_newcomers(edit self, newcomers: [u64]) -> List<u64> {
-  claim every id in result { newcomers.has(id) }
-  claim every id: u64 {
-    @probation_count(id)
-      <= (old self).probation_count(id) + newcomers.count(seen => (old self).shares_count(seen, id))
-  }
-
-  claim every id in newcomers {
-    @probation_count(id) < @settings.admit_count or any other in result { @shares_count(other, id) }
+// Counts each newcomer, and admits it at the sighting that earns it a row. If that waited for the
+// end of the batch, later sightings could crowd its count out of probation, or overfill it.
+simd fn Table.count_newcomers(edit self, newcomers: [u64]) -> List<Reset> {
+  proved require @batches.list.size > 0
+  proved require every id in newcomers { @is_newcomer(id) }
+  claim has_admitted(old self, self, result)
+  claim has_counted(old self, self, newcomers, result)
+  claim if @private_rows.free_count() > 0 {
+    has_turned_nobody_away(old self, self, newcomers, result)
   }
 
   hashes = newcomers.map(id => @settings.hash(id))
-  var candidates = List<u64>()
-  for at, hash in hashes {
-    invariant every id: u64 {
-      @probation_count(id)
-        <= (old self).probation_count(id)
-          + newcomers[..at].count(seen => (old self).shares_count(seen, id))
-    }
+  var resets = List<Reset>()
+  for at, id in newcomers {
+    invariant has_admitted(old self, self, resets)
+    invariant has_counted(old self, self, newcomers[..at], resets)
 
-    invariant every id in newcomers[..at] {
-      @probation_count(id) < @settings.admit_count
-        or any other in candidates { @shares_count(other, id) }
+    // Once the free rows have run out, none comes back.
+    invariant if @private_rows.free_count() > 0 {
+      has_turned_nobody_away(old self, self, newcomers[..at], resets)
     }
 
     if hashes.get(at + prefetch_distance) is some(later) { @probation.prefetch(later) }
-    if @probation.record(hash) >= @settings.admit_count { candidates.push(newcomers[at]) }
-  }
-
-  candidates
-}
-
-fn Table.admit(edit self, candidates: [u64]) -> List<Reset> {
-  proved require @batches.list.size > 0
-  proved require every id in candidates { @is_newcomer(id) }
-  claim every row in 0..@settings.private_rows {
-    @private_rows.resident(row) == (old @private_rows).resident(row)
-      or any reset in result { reset.row == row }
-  }
-
-  claim every reset in result {
-    @owner(reset.row) == reset.id
-      and not (old self).is_in_use(reset.row)
-      and candidates.has(reset.id)
-  }
-
-  // The newest batch uses each row that's given out.
-  claim every row in 0..@settings.private_rows {
-    @is_in_use(row) == ((old self).is_in_use(row) or result.any(reset => reset.row == row))
-  }
-
-  claim has_same_batches(old self, self)
-  claim every row in 0..@settings.private_rows {
-    @is_held(row) == ((old self).is_held(row) or result.any(reset => reset.row == row))
-  }
-
-  claim result.all_distinct(reset => reset.row)
-
-  // A newcomer competes with just the count that it has in probation, and keeps it.
-  claim every reset in result {
-    count = (old self).probation_count(reset.id)
-    count >= @settings.admit_count
-      and count > (old self).count_in(reset.row)
-      and @count_in(reset.row) == count
-  }
-
-  claim every reset in result { @probation_count(reset.id) == 0 }
-  claim every id: u64 { @probation_count(id) <= (old self).probation_count(id) }
-
-  // While a row is free, nobody is displaced or turned away.
-  claim if @private_rows.free_count() > 0 {
-    result.all(reset => (old self).owner(reset.row) is none)
-      and every id in candidates { @probation_count(id) < @settings.admit_count }
-  }
-
-  var resets = List<Reset>()
-  for at, id in candidates {
-    // Once the free rows have run out, none comes back.
-    invariant if @private_rows.free_count() > 0 {
-      resets.all(reset => (old self).owner(reset.row) is none)
-        and every earlier in candidates[..at] { @probation_count(earlier) < @settings.admit_count }
+    if not resets.is_empty() and @private_row(id) is some(row) {
+      @private_rows.record([row])
+    } else if @probation.record(hashes[at]) >= @settings.admit_count and @admit(id) is some(row) {
+      resets.push(Reset { row, id })
     }
-
-    invariant every other: u64 {
-      @probation_count(other) == 0 or @probation_count(other) == (old self).probation_count(other)
-    }
-
-    invariant every row in 0..@settings.private_rows {
-      @private_rows.resident(row) == (old @private_rows).resident(row) or @is_held(row)
-    }
-
-    invariant every candidate in candidates {
-      @is_newcomer(candidate) or @probation_count(candidate) == 0
-    }
-
-    hash = @settings.hash(id)
-
-    // Admission clears the count, so this also stops a repeated candidate from getting two rows.
-    count = @probation.count(hash)
-    if count < @settings.admit_count { continue }
-
-    Placement { row, displaced } =
-      @private_rows.place(Resident { id, count }, @batches) else continue
-    if displaced is some(resident) { @index.remove(@settings.hash(resident.id), row) }
-    @index.insert(hash, row)
-    @probation.forget(hash)
-    @batches.add_to_newest(row)
-    resets.push(Reset { row, id })
   }
 
   resets
+}
+
+// Whether just these rows have changed, each from idle to held by its new owner.
+spec fn has_admitted(before: Table, after: Table, resets: [Reset]) -> Bool {
+  after.settings == before.settings
+    and has_same_batches(before, after)
+    and resets.all_distinct(reset => reset.row)
+    and resets.all(reset => after.owner(reset.row) == reset.id and not before.is_in_use(reset.row))
+    and every row in 0..before.settings.private_rows {
+      is_reset = resets.any(reset => reset.row == row)
+      (is_reset or after.private_rows.resident(row) == before.private_rows.resident(row))
+        and after.is_in_use(row) == (is_reset or before.is_in_use(row))
+        and after.is_held(row) == (is_reset or before.is_held(row))
+    }
+}
+
+// Whether these sightings account for every newcomer's count, and for each admission.
+spec fn has_counted(before: Table, after: Table, seen: [u64], resets: [Reset]) -> Bool {
+  (every id: u64 { after.probation_count(id) <= before.count_with(id, seen) })
+    and every reset in resets {
+      count = after.count_in(reset.row)
+      seen.has(reset.id)
+        and count >= before.settings.admit_count
+        and count > before.count_in(reset.row)
+        and count + after.probation_count(reset.id) <= before.count_with(reset.id, seen)
+    }
+}
+
+spec fn Table.count_with(self, id: u64, newcomers: [u64]) -> Int {
+  @probation_count(id) + newcomers.count(seen => @shares_count(seen, id))
+}
+
+spec fn has_turned_nobody_away(before: Table, after: Table, seen: [u64], resets: [Reset]) -> Bool {
+  resets.all(reset => before.owner(reset.row) is none)
+    and every id in seen { after.probation_count(id) < before.settings.admit_count }
+}
+
+// Gives a newcomer a free row or a weaker resident's, for the newest batch to use. It competes with
+// the count that it has in probation, and takes that with it.
+fn Table.admit(edit self, id: u64) -> u32? {
+  spec before = old self
+
+  proved require @batches.list.size > 0 and @is_newcomer(id) and @probation_count(id) > 0
+  claim has_same_batches(before, self)
+  claim every row in 0..@settings.private_rows {
+    is_given = result is some(given) and given == row
+    (is_given or @private_rows.resident(row) == before.private_rows.resident(row))
+      and @is_in_use(row) == (is_given or before.is_in_use(row))
+      and @is_held(row) == (is_given or before.is_held(row))
+  }
+
+  claim if result is some(row) {
+    @owner(row) == id
+      and not before.is_in_use(row)
+      and @count_in(row) == before.probation_count(id)
+      and @count_in(row) > before.count_in(row)
+  }
+
+  claim every other: u64 {
+    is_spent = result is not none and before.shares_count(other, id)
+    @probation_count(other) == if is_spent { 0 } else { before.probation_count(other) }
+  }
+
+  // While a row is free, nobody is displaced or turned away.
+  claim if before.private_rows.free_count() > 0 {
+    result is some(row) and before.owner(row) is none
+  } else {
+    @private_rows.free_count() == 0
+  }
+
+  hash = @settings.hash(id)
+  newcomer = Resident { id, count: @probation.count(hash) }
+  Placement { row, displaced } = try @private_rows.place(newcomer, @batches)
+  if displaced is some(resident) { @index.remove(@settings.hash(resident.id), row) }
+  @index.insert(hash, row)
+  @probation.forget(hash)
+  @batches.add_to_newest(row)
+  row
 }
 
 fn Settings.hash(self, id: u64) -> Hash { Hash(id, @seed) }

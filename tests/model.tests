@@ -27,14 +27,10 @@ fn PlainTable.is_in_use(self, id: u64) -> Bool { @open_batches.any(ids => ids.ha
 
 fn PlainTable.look_up(edit self, ids: [u64]) -> List<Reset> {
   @open_batches.push(ids)
-  var candidates = List<u64>(), resets = List<Reset>()
+  var resets = List<Reset>()
   for id in ids {
     @counts.increment(id)
-    if @count(id) >= @settings.admit_count { candidates.push(id) }
-  }
-
-  for id in candidates {
-    if @owners.has(id) { continue }
+    if @owners.has(id) or @count(id) < @settings.admit_count { continue }
     row = (@free.pop() else @challenge(id)) else continue
     if @owners[row] is some(displaced) { @counts[displaced] = 0 }
     @owners[row] = id
