@@ -56,8 +56,8 @@ These hold for any settings and any order of calls, for each call that returns. 
 - **Rows in use.** A row is in use just while a batch that was given it is open, and no call frees or reassigns it then. Only `finish` closes a batch. That returns only for a batch whose number and token are open on this table, and closes no other. proved.stet also states this from a trainer's side, for one pattern of overlapping batches.
 - **Resets.** A batch lists exactly the rows that got a new owner, each once and with that owner's identifier.
 - **Admission.** A newcomer gets a row only if its count in probation has reached `admit_count`. It displaces a resident only if that count is strictly higher than the resident's, and the resident is neither in the batch nor in use.
-- **Counts.** A resident's count rises by exactly its sightings. A newcomer's starts at 0, and rises by no more than the sightings of newcomers with its bucket and fingerprint, so a collision can still admit it early. Aging halves both, and a lookup ages the table just when it completes a period.
-- **Free rows.** Aging frees just the idle rows that reach 0, and no row is ever lost. A lookup that leaves a row free has displaced nobody, and left none of its newcomers waiting at `admit_count`. That last sentence leaves out a lookup that ages the table.
+- **Counts.** From the batch after its admission, a resident's count rises by exactly its sightings. A newcomer's starts at 0, and rises by no more than the sightings of newcomers with its bucket and fingerprint, so a collision can still admit it early. Aging halves both, and a lookup ages the table just when it completes a period.
+- **Free rows.** Aging frees just the idle rows that reach 0, and no row is ever lost. A lookup that admits fewer newcomers than there were free rows has displaced nobody, and left none waiting at `admit_count`. It has also admitted each newcomer whose sightings brought it to that count, whatever followed in the batch, provided that probation had room for it and no other newcomer had fallen in its bucket by then.
 - **Panics.** `peek` and `age` never panic, and the index never runs out of room.
 
 ## What's checked at run time
@@ -65,9 +65,10 @@ These hold for any settings and any order of calls, for each call that returns. 
 - `look_up` isn't proved free of panics. Its unproved indexes and counters are checked as it runs.
 
 ## What's only tested
-- That a frequent newcomer gets a row in the end. One sighting is proved to be counted if its bucket has room, up to 65,535, but not that a lookup hands probation every sighting, or that a count outlasts a crowd.
+- That a frequent newcomer gets a row in the end, if others compete for its bucket in probation.
+- That a new resident's count includes the rest of the batch that admitted it.
 - That a stronger newcomer does displace a resident, which one it displaces, and which free row is given out.
 - That identifiers are spread evenly over the shared rows, and that the hash stays the same.
 - `with_batch` is proved to finish its batch only for the closures that this package passes it. That it does so when training fails is tested.
 
-The tests compare overlapping batches with a plain version that counts exactly, and check the rules on a million rows.
+The tests compare overlapping batches with a plain version that counts exactly, compare a batch with its sightings one at a time, and check the rules on a million rows.

@@ -133,9 +133,28 @@ spec fn Table.shares_count(self, first: u64, second: u64) -> Bool {
   @probation.shares_count(@settings.hash(first), @settings.hash(second))
 }
 
-// What a newcomer's count will be after these sightings, if probation loses none of it.
-spec fn Table.earned_count(self, id: u64, ids: [u64]) -> Int {
-  @probation_count(id) + ids.count(seen => @is_newcomer(seen) and @shares_count(seen, id))
+spec fn Table.newcomers_in(self, ids: [u64]) -> [u64] { ids.filter(id => @is_newcomer(id)) }
+
+// What a newcomer's count will be after these sightings of newcomers, if probation loses none of
+// it.
+spec fn Table.earned_count(self, id: u64, newcomers: [u64]) -> Int {
+  @probation_count(id) + newcomers.count(seen => @shares_count(seen, id))
+}
+
+spec fn Table.has_room(self, id: u64) -> Bool { @probation.has_room(@settings.hash(id)) }
+
+// Whether probation has room for the newcomer, and none of these others falls in its bucket.
+spec fn Table.is_uncontested(self, id: u64, newcomers: [u64]) -> Bool {
+  @has_room(id) and every other in newcomers {
+    other == id or not @probation.shares_bucket(@settings.hash(other), @settings.hash(id))
+  }
+}
+
+// Whether these sightings of newcomers are sure to bring this one to the admit count.
+spec fn Table.is_due(self, id: u64, newcomers: [u64]) -> Bool {
+  newcomers.has(id)
+    and @is_uncontested(id, newcomers)
+    and @probation_count(id) + newcomers.count(seen => seen == id) >= @settings.admit_count
 }
 
 spec fn halved_if(ages: Bool, count: Int) -> Int {
@@ -166,7 +185,9 @@ pub fn Table.new(settings: Settings) -> Table {
   claim result.settings == settings
     and result.batches.list == []
     and result.sightings_since_aging == 0
-  claim every id: u64 { result.is_newcomer(id) and result.probation_count(id) == 0 }
+  claim every id: u64 {
+    result.is_newcomer(id) and result.probation_count(id) == 0 and result.has_room(id)
+  }
 
   Table {
     settings,
@@ -218,6 +239,7 @@ pub fn Table.shared_row(self, id: u64) -> u32 {
 pub fn Table.look_up(edit self, ids: [u64]) -> Batch uses Random {
   spec before = old self
   spec ages = before.completes_period(ids)
+  spec sighted = before.newcomers_in(ids)
 
   // No row gets a new owner without a reset.
   claim every row in 0..@settings.private_rows {
@@ -236,7 +258,7 @@ pub fn Table.look_up(edit self, ids: [u64]) -> Batch uses Random {
   // A newcomer has earned its row, with a count that's strictly higher than the last owner's. That
   // owner isn't in the batch, so its count is up to date.
   claim every reset in result.resets {
-    earned = before.earned_count(reset.id, ids)
+    earned = before.earned_count(reset.id, sighted)
     earned >= @settings.admit_count
       and earned > before.count_in(reset.row)
       and every id in ids { before.owner(reset.row) != id }
@@ -268,20 +290,31 @@ pub fn Table.look_up(edit self, ids: [u64]) -> Batch uses Random {
 
   // No newcomer is left with a higher count than it has earned, whether or not it's admitted.
   claim every id: u64 {
-    @probation_count(id) <= halved_if(ages, before.earned_count(id, ids))
+    @probation_count(id) <= halved_if(ages, before.earned_count(id, sighted))
   }
 
   claim every reset in result.resets {
     @count_in(reset.row) + @probation_count(reset.id)
-      <= halved_if(ages, before.earned_count(reset.id, ids))
+      <= halved_if(ages, before.earned_count(reset.id, sighted))
   }
 
   // While a row is free, nobody is displaced, and nobody who has reached the admit count is left
-  // waiting. That leaves out a batch that ages the table, since rows are freed after its
-  // admissions.
-  claim if not ages and @resident_count() < @settings.private_rows {
+  // waiting.
+  spec has_spare_row = before.resident_count() + result.resets.size < before.settings.private_rows
+  claim if has_spare_row {
     result.resets.all(reset => before.owner(reset.row) is none) and every id in ids {
       not before.is_newcomer(id) or @probation_count(id) < @settings.admit_count
+    }
+  }
+
+  // A newcomer that's due a row at any point gets one, whatever follows in the batch.
+  claim if has_spare_row {
+    every end in 0..=ids.size {
+      every id in ids {
+        if before.is_due(id, before.newcomers_in(ids[..end])) {
+          result.resets.any(reset => reset.id == id)
+        }
+      }
     }
   }
 
@@ -311,14 +344,31 @@ pub fn Table.look_up(edit self, ids: [u64]) -> Batch uses Random {
 
   newcomers = positions.map(at => ids[at])
   prove positions == range_list(0, ids.size).filter(at => before.is_newcomer(ids[at]))
-  prove newcomers == ids.filter(id => before.is_newcomer(id)) by {
+  prove newcomers == sighted by {
     filter_by_position(ids, id => before.is_newcomer(id), ids.size)
   }
 
   resets = @count_newcomers(newcomers)
-  prove every id: u64 { @probation_count(id) <= before.earned_count(id, ids) }
+  prove if before.resident_count() + resets.size < @settings.private_rows {
+    every end in 0..=ids.size {
+      every id in ids {
+        if before.is_due(id, before.newcomers_in(ids[..end])) {
+          resets.any(reset => reset.id == id)
+        }
+      }
+    }
+  } by {
+    prove every end in 0..=ids.size {
+      earlier = before.newcomers_in(ids[..end])
+      earlier.size <= newcomers.size and earlier == newcomers[..earlier.size]
+    } by {
+      filter_keeps_prefix(ids, id => before.is_newcomer(id), end)
+    }
+  }
+
+  prove every id: u64 { @probation_count(id) <= before.earned_count(id, sighted) }
   prove every reset in resets {
-    earned = before.earned_count(reset.id, ids)
+    earned = before.earned_count(reset.id, sighted)
     earned >= @settings.admit_count
       and earned > before.count_in(reset.row)
       and earned >= @count_in(reset.row) + @probation_count(reset.id)
@@ -521,8 +571,9 @@ simd fn Table.count_newcomers(edit self, newcomers: [u64]) -> List<Reset> {
   proved require every id in newcomers { @is_newcomer(id) }
   claim has_admitted(old self, self, result)
   claim has_counted(old self, self, newcomers, result)
-  claim if @private_rows.free_count() > 0 {
+  claim if result.size < (old @private_rows).free_count() {
     has_turned_nobody_away(old self, self, newcomers, result)
+      and has_admitted_all_due(old self, newcomers, result)
   }
 
   hashes = newcomers.map(id => @settings.hash(id))
@@ -531,9 +582,25 @@ simd fn Table.count_newcomers(edit self, newcomers: [u64]) -> List<Reset> {
     invariant has_admitted(old self, self, resets)
     invariant has_counted(old self, self, newcomers[..at], resets)
 
-    // Once the free rows have run out, none comes back.
+    invariant @private_rows.free_count() == max((old @private_rows).free_count() - resets.size, 0)
     invariant if @private_rows.free_count() > 0 {
       has_turned_nobody_away(old self, self, newcomers[..at], resets)
+    }
+
+    // An uncontested newcomer has each sighting counted, until it's admitted.
+    invariant if @private_rows.free_count() > 0 {
+      every other in newcomers {
+        if (old self).is_uncontested(other, newcomers[..at])
+            and resets.all(reset => reset.id != other) {
+          @has_room(other)
+            and @probation_count(other)
+              == (old self).probation_count(other) + newcomers[..at].count(seen => seen == other)
+        }
+      }
+    }
+
+    invariant if @private_rows.free_count() > 0 {
+      has_admitted_all_due(old self, newcomers[..at], resets)
     }
 
     if hashes.get(at + prefetch_distance) is some(later) { @probation.prefetch(later) }
@@ -563,23 +630,27 @@ spec fn has_admitted(before: Table, after: Table, resets: [Reset]) -> Bool {
 
 // Whether these sightings account for every newcomer's count, and for each admission.
 spec fn has_counted(before: Table, after: Table, seen: [u64], resets: [Reset]) -> Bool {
-  (every id: u64 { after.probation_count(id) <= before.count_with(id, seen) })
+  (every id: u64 { after.probation_count(id) <= before.earned_count(id, seen) })
     and every reset in resets {
       count = after.count_in(reset.row)
       seen.has(reset.id)
         and count >= before.settings.admit_count
         and count > before.count_in(reset.row)
-        and count + after.probation_count(reset.id) <= before.count_with(reset.id, seen)
+        and count + after.probation_count(reset.id) <= before.earned_count(reset.id, seen)
     }
-}
-
-spec fn Table.count_with(self, id: u64, newcomers: [u64]) -> Int {
-  @probation_count(id) + newcomers.count(seen => @shares_count(seen, id))
 }
 
 spec fn has_turned_nobody_away(before: Table, after: Table, seen: [u64], resets: [Reset]) -> Bool {
   resets.all(reset => before.owner(reset.row) is none)
     and every id in seen { after.probation_count(id) < before.settings.admit_count }
+}
+
+spec fn has_admitted_all_due(before: Table, seen: [u64], resets: [Reset]) -> Bool {
+  every end in 0..=seen.size {
+    every id in seen {
+      if before.is_due(id, seen[..end]) { resets.any(reset => reset.id == id) }
+    }
+  }
 }
 
 // Gives a newcomer a free row or a weaker resident's, for the newest batch to use. It competes with
@@ -608,12 +679,14 @@ fn Table.admit(edit self, id: u64) -> u32? {
     @probation_count(other) == if is_spent { 0 } else { before.probation_count(other) }
   }
 
+  claim every other: u64 { @has_room(other) or not before.has_room(other) }
+
   // While a row is free, nobody is displaced or turned away.
   claim if before.private_rows.free_count() > 0 {
     result is some(row) and before.owner(row) is none
-  } else {
-    @private_rows.free_count() == 0
   }
+
+  claim @private_rows.free_count() == max(before.private_rows.free_count() - 1, 0)
 
   hash = @settings.hash(id)
   newcomer = Resident { id, count: @probation.count(hash) }
@@ -647,4 +720,11 @@ proof fn filter_by_position(ids: [u64], is_kept: fn(u64) -> Bool, size: Int) {
     == ids[..size].filter(is_kept)
 
   if size > 0 { filter_by_position(ids, is_kept, size - 1) }
+}
+
+proof fn filter_keeps_prefix(ids: [u64], is_kept: fn(u64) -> Bool, size: Int) {
+  require 0 <= size <= ids.size
+  claim ids.filter(is_kept) == ids[..size].filter(is_kept) + ids[size..].filter(is_kept)
+
+  prove ids == ids[..size] + ids[size..]
 }

@@ -21,19 +21,23 @@ type Bucket {
 
 pub type Probation { buckets: List<Bucket>, draws: u64 = 0 } where buckets.size > 0
 
-// Whether probation can't tell these two apart.
-pub spec fn Probation.shares_count(self, first: Hash, second: Hash) -> Bool {
+pub spec fn Probation.shares_bucket(self, first: Hash, second: Hash) -> Bool {
   first.pick(@buckets.size) == second.pick(@buckets.size)
-    and first.fingerprint() == second.fingerprint()
 }
 
-spec fn Probation.has_vacancy(self, hash: Hash) -> Bool {
-  @buckets[hash.pick(@buckets.size)].counts.has(0)
+// Whether probation can't tell these two apart.
+pub spec fn Probation.shares_count(self, first: Hash, second: Hash) -> Bool {
+  @shares_bucket(first, second) and first.fingerprint() == second.fingerprint()
+}
+
+// Whether this hash has a count already, or else its bucket has a vacant slot.
+pub spec fn Probation.has_room(self, hash: Hash) -> Bool {
+  @count(hash) > 0 or @buckets[hash.pick(@buckets.size)].counts.has(0)
 }
 
 pub fn Probation.new(capacity: Size) -> Probation {
   require capacity > 0
-  claim every hash: Hash { result.count(hash) == 0 }
+  claim every hash: Hash { result.count(hash) == 0 and result.has_room(hash) }
 
   Probation { buckets: List.filled(capacity.ceil_div(bucket_size), Bucket {}) }
 }
@@ -43,7 +47,7 @@ pub inline fn Probation.prefetch(self, hash: Hash) { @buckets.prefetch(hash.pick
 // Counts a sighting, and returns the new count. That's 0 if there was no room for it.
 pub inline fn Probation.record(edit self, hash: Hash) -> u16 {
   spec before = old self
-  spec is_crowded = before.count(hash) == 0 and not before.has_vacancy(hash)
+  spec is_crowded = not before.has_room(hash)
 
   claim result == @count(hash)
   claim result == min(before.count(hash) + 1, 65_535) or (is_crowded and result == 0)
@@ -55,6 +59,11 @@ pub inline fn Probation.record(edit self, hash: Hash) -> u16 {
     } else {
       before.count(other) - Int(is_crowded) <= @count(other) <= before.count(other)
     }
+  }
+
+  claim every other: Hash {
+    @shares_bucket(other, hash)
+      or (@count(other) == before.count(other) and @has_room(other) == before.has_room(other))
   }
 
   edit bucket = @buckets[hash.pick(@buckets.size)]
@@ -86,6 +95,8 @@ pub fn Probation.forget(edit self, hash: Hash) {
   claim every other: Hash {
     @count(other) == if @shares_count(other, hash) { 0 } else { (old self).count(other) }
   }
+
+  claim every other: Hash { @has_room(other) or not (old self).has_room(other) }
 
   edit bucket = @buckets[hash.pick(@buckets.size)]
   own = matching(bucket.fingerprints, hash.fingerprint())
