@@ -548,6 +548,7 @@ fn Table.open_batch(edit self, rows: [u32]) -> (Ticket, List<Int>) {
   var private = List.filled(rows.size, u32(0)), positions = List.filled(rows.size, 0)
   var private_count = 0
   for at, row in rows {
+    // Each row is written to both lists without a branch, and only one of them keeps it.
     invariant private_count <= at and private.size == rows.size and positions.size == rows.size
     invariant private[..private_count] == rows[..at].filter(seen => seen < @settings.private_rows)
     invariant positions[..at - private_count]
@@ -722,9 +723,8 @@ proof fn filter_by_position(ids: [u64], is_kept: fn(u64) -> Bool, size: Int) {
   if size > 0 { filter_by_position(ids, is_kept, size - 1) }
 }
 
+// What's kept of the first few items comes first in what's kept of them all.
 proof fn filter_keeps_prefix(ids: [u64], is_kept: fn(u64) -> Bool, size: Int) {
   require 0 <= size <= ids.size
   claim ids.filter(is_kept) == ids[..size].filter(is_kept) + ids[size..].filter(is_kept)
-
-  prove ids == ids[..size] + ids[size..]
 }

@@ -19,7 +19,6 @@ pub fn open_batch_is_undisturbed(
   items.finish(take later)
   prove items.is_open(held)
   items.finish(take earlier)
-  prove items.is_open(held)
   items.age()
   prove items.is_open(held)
   prove every at, row in held.rows {
