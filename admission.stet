@@ -659,7 +659,8 @@ spec fn has_admitted_all_due(before: Table, seen: [u64], resets: [Reset]) -> Boo
 fn Table.admit(edit self, id: u64) -> u32? {
   spec before = old self
 
-  proved require @batches.list.size > 0 and @is_newcomer(id) and @probation_count(id) > 0
+  proved require @batches.list.size > 0 and @is_newcomer(id)
+  proved require @probation_count(id) >= @settings.admit_count
   claim has_same_batches(before, self)
   claim every row in 0..@settings.private_rows {
     is_given = result is some(given) and given == row
