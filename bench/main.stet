@@ -12,13 +12,16 @@ fn run_season(edit items: Table, edit rng: random.Rng, season: Int) {
     ids = catalog.draw_batch(edit rng, batch_size, season)
     start = Clock.monotonic()
     batch = items.look_up(ids)
-    elapsed = Clock.monotonic() - start
+    lookup_time = Clock.monotonic() - start
 
-    total += elapsed
-    slowest = max(slowest, elapsed)
     private += batch.rows.count(row => row < items.settings.private_rows)
     resets += batch.resets.size
+
+    finish_start = Clock.monotonic()
     items.finish(take batch)
+    elapsed = lookup_time + (Clock.monotonic() - finish_start)
+    total += elapsed
+    slowest = max(slowest, elapsed)
   }
 
   sightings = batch_size * batches_per_season
