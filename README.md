@@ -44,10 +44,10 @@ To change a default, write `Settings { ..Settings(1_000_000, 1000), admit_count:
 | `aging_period` | 32 for each private row | The sightings between agings. With `none`, you call `age()`. |
 | `seed` | 0 | Decides which identifiers share a row or a fingerprint. Keep it secret if outsiders choose your identifiers. |
 
-A resident's count is exact from its admission on, but a newcomer's is an estimate. It loses sightings when probation is crowded, and a sighting has up to a 1 in 8,000 chance of matching another newcomer's fingerprint. A table can't be saved to disk.
+A resident's count is exact from its admission on, but a newcomer's is an estimate. It stops at 65,535, it loses sightings when probation is crowded, and a sighting has up to a 1 in 8,000 chance of matching another newcomer's fingerprint. A table can't be saved to disk.
 
 ## Speed
-With the defaults, a table takes about 62 bytes for each private row. bench/main.stet sends 300 million sightings of four billion items to a million rows, in batches of 4,096. On one core of a shared Xeon that took about 40 ns an identifier, and up to 20 ms for a batch that aged the table. Build it as you would the demo.
+With the defaults, a table takes about 62 bytes for each private row, and up to 4 for each identifier in an open batch. bench/main.stet sends 300 million sightings of four billion items to a million rows, in batches of 4,096. On one core of a shared Xeon looking up and finishing took 25 to 40 ns an identifier, and up to 20 ms for a batch that aged the table. Build it as you would the demo.
 
 ## What's proved
 These hold for any settings and any order of calls, for each call that returns. `stet doc admission.stet --list-claims` prints the claims.
@@ -57,7 +57,7 @@ These hold for any settings and any order of calls, for each call that returns. 
 - **Resets.** A batch lists exactly the rows that got a new owner, each once and with that owner's identifier.
 - **Admission.** A newcomer gets a row only if its count in probation has reached `admit_count`. It displaces a resident only if that count is strictly higher than the resident's, and the resident is neither in the batch nor in use.
 - **Counts.** From the batch after its admission, a resident's count rises by exactly its sightings. A newcomer's starts at 0, and rises by no more than the sightings of newcomers with its bucket and fingerprint, so a collision can still admit it early. Aging halves both, and a lookup ages the table just when it completes a period.
-- **Free rows.** Aging frees just the idle rows that reach 0, and no row is ever lost. A lookup that admits fewer newcomers than there were free rows has displaced nobody, and left none waiting at `admit_count`. It has also admitted each newcomer whose sightings brought it to that count, whatever followed in the batch, provided that probation had room for it and no other newcomer had fallen in its bucket by then.
+- **Free rows.** Aging frees just the idle rows that reach 0, and no row is ever lost. A lookup that admits fewer newcomers than there were free rows has displaced nobody, and left none waiting at `admit_count`. It has also admitted each newcomer whose sightings brought it to that count, whatever followed in the batch, provided that probation had room for it and no other newcomer in the batch had fallen in its bucket by then.
 - **Panics.** `peek` and `age` never panic, and the index never runs out of room.
 
 ## What's checked at run time
