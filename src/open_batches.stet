@@ -5,8 +5,13 @@
 // one table may be a copy of the other.
 pub type Ticket { pub readonly number: Size, token: Int }
 
-// A row may be listed more than once.
-pub data OpenBatch { ticket: Ticket, rows: List<u32> }
+pub data OpenBatch {
+  ticket: Ticket,
+  // A row may be listed more than once.
+  rows: List<u32>,
+  // The rows that got a new owner in this batch, in order.
+  reset_rows: List<u32> = [],
+}
 
 pub type OpenBatches {
   // The oldest comes first.
@@ -45,6 +50,9 @@ pub fn OpenBatches.is_in_use(self, row: Size) -> Bool {
   @uses[row] > 0
 }
 
+// Returns the rows whose resets the caller may not have applied yet, oldest batch first.
+pub fn OpenBatches.owed_rows(self) -> List<u32> { @list.flat_map(batch => batch.reset_rows) }
+
 pub fn OpenBatches.open(edit self, take rows: List<u32>) -> Ticket {
   proved require every row in rows { row < @row_count() }
   claim @list == old @list + [OpenBatch { ticket: result, rows: old rows }]
@@ -57,10 +65,13 @@ pub fn OpenBatches.open(edit self, take rows: List<u32>) -> Ticket {
   ticket
 }
 
+// Adds a row that has just got a new owner.
 pub fn OpenBatches.add_to_newest(edit self, row: u32) {
   proved require @list.size > 0 and row < @row_count()
 
-  @list[@list.size - 1].rows.push(row)
+  edit newest = @list[@list.size - 1]
+  newest.rows.push(row)
+  newest.reset_rows.push(row)
   @uses[row] += 1
 }
 
@@ -90,4 +101,16 @@ test "a row is in use until the last batch that lists it is closed" {
   expect [0, 1, 2].map(row => batches.is_in_use(row)) == [true, true, false]
   batches.close(first)
   expect batches.uses == [0, 0, 0]
+}
+
+test "a reset is owed until its own batch is closed" {
+  var batches = OpenBatches(4)
+  first = batches.open([3])
+  batches.add_to_newest(2)
+  batches.add_to_newest(0)
+  _ = batches.open([2])
+  batches.add_to_newest(1)
+  expect batches.owed_rows() == [2, 0, 1]
+  batches.close(first)
+  expect batches.owed_rows() == [1]
 }
