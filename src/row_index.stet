@@ -77,6 +77,21 @@ pub fn RowIndex.new(capacity: Size) -> RowIndex {
   }
 }
 
+// Indexes each row's owner. Returns none if an identifier has two rows.
+pub fn RowIndex.of(owners: [u64?], seed: u64) -> RowIndex? {
+  require 1 <= owners.size <= 1 << 31
+
+  var index = RowIndex(owners.size)
+  for row, owner in owners {
+    id = owner else continue
+    hash = Hash(id, seed)
+    if index.find(hash, other => owners.get(other) == some(owner)) is not none { return none }
+    index.insert(hash, u32(row))
+  }
+
+  index
+}
+
 pub inline fn RowIndex.prefetch(self, hash: Hash) { @buckets.prefetch(@home(hash)) }
 
 // If `is_possible` is false, the hash has no entry. Otherwise `row` is nearly always its row.

@@ -51,3 +51,9 @@ test "nearly every guess in a full index is right" {
   expect rows.count(row => index.guess(hashes[row]).row != row) < 30
   expect hashes[3000..].count(hash => index.guess(hash).is_possible) < 30
 }
+
+test "an index is built from owners, unless one has two rows" {
+  index = RowIndex.of([7, none, 0, none], 5) else panic("the owners are distinct")
+  expect [7, 0, 8].map(id => index.find(Hash(u64(id), 5), _ => true)) == [0, 2, none]
+  expect RowIndex.of([7, none, 0, 7], 5) is none
+}
