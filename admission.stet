@@ -3,9 +3,13 @@
 
 pub module
 
+part saving
+
+import bytes { Bytes }
+import ./src/envelope
 import ./src/hashing { Hash }
 import ./src/open_batches { OpenBatches, Ticket }
-import ./src/private_rows { Placement, PrivateRows, Resident }
+import ./src/private_rows { Placement, PrivateRows, Resident, SavedRows }
 import ./src/probation { Probation }
 import ./src/row_index { RowIndex }
 

@@ -30,6 +30,28 @@ pub fn PrivateRows.new(size: Size) -> PrivateRows {
   }
 }
 
+// What a checkpoint holds of the rows, before anything in it has been checked.
+pub data SavedRows { residents: List<Resident?>, free: List<u32>, hand: Size }
+
+pub fn PrivateRows.saved(self) -> SavedRows {
+  SavedRows { residents: @residents, free: @free, hand: @hand }
+}
+
+// Returns none unless the hand is at a row, and the free list has just the unowned rows, once each.
+pub fn PrivateRows.restore(take saved: SavedRows) -> PrivateRows? {
+  SavedRows { residents, free, hand } = take saved
+  if not hand < residents.size <= 1 << 31 { return none }
+  if free.size != residents.count(resident => resident is none) { return none }
+
+  var is_listed = List.filled(residents.size, false)
+  for row in free {
+    if row >= residents.size or residents[row] is not none or is_listed[row] { return none }
+    is_listed[row] = true
+  }
+
+  PrivateRows { residents, free, hand }
+}
+
 pub fn PrivateRows.size(self) -> Size { @residents.size }
 
 pub fn PrivateRows.free_count(self) -> Size {
@@ -39,6 +61,8 @@ pub fn PrivateRows.free_count(self) -> Size {
 }
 
 pub fn PrivateRows.resident(self, row: Int) -> Resident? { try @residents.get(row) }
+
+pub fn PrivateRows.owners(self) -> List<u64?> { @residents.map(resident => resident?.id) }
 
 pub fn PrivateRows.holds(self, row: Int, id: u64) -> Bool {
   @resident(row) is some(resident) and resident.id == id

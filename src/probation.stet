@@ -4,6 +4,7 @@
 // is left. So rare identifiers replace each other, and frequent ones outlast them. The slot is
 // picked at random, since under a fixed rule identifiers that take turns, as they do from one epoch
 // to the next, can keep each other out forever.
+import bytes { Bytes }
 import ./hashing { Hash }
 import ./slots { bucket_size, matching }
 
@@ -20,6 +21,11 @@ type Bucket {
   }
 
 pub type Probation { buckets: List<Bucket>, draws: u64 = 0 } where buckets.size > 0
+
+// It's saved just as it is, since even a vacant slot's fingerprint can decide where a count goes.
+// The reader tests a bucket's claims.
+pub Probation is Bytes
+pub Bucket is Bytes
 
 pub spec fn Probation.shares_bucket(self, first: Hash, second: Hash) -> Bool {
   first.pick(@buckets.size) == second.pick(@buckets.size)
@@ -40,6 +46,11 @@ pub fn Probation.new(capacity: Size) -> Probation {
   claim every hash: Hash { result.count(hash) == 0 and result.has_room(hash) }
 
   Probation { buckets: List.filled(capacity.ceil_div(bucket_size), Bucket {}) }
+}
+
+// Whether it has the size that `new` gives it for this capacity.
+pub fn Probation.is_sized_for(self, capacity: Size) -> Bool {
+  @buckets.size == capacity.ceil_div(bucket_size)
 }
 
 pub inline fn Probation.prefetch(self, hash: Hash) { @buckets.prefetch(hash.pick(@buckets.size)) }

@@ -1,0 +1,71 @@
+// Saves a table as bytes, and loads it again. Every later version has to load those bytes.
+part of admission
+
+// Why some bytes were refused: `damaged`, `wrong_form`, `unknown_version(version)` or
+// `wrong_step(step)`. The last two hold what the bytes have.
+pub type LoadError = envelope.LoadError
+
+// The index is left out, since it follows from the rows. So are the batches, whose tokens are
+// random.
+data Checkpoint is Bytes {
+  settings: Settings,
+  probation: Probation,
+  rows: SavedRows,
+  sightings_since_aging: Size,
+  owed_resets: List<Reset>,
+}
+
+// Returns all that training needs to resume from `step`. Batches may be open. Store it with the
+// weights as they are at this moment.
+pub fn Table.save_checkpoint(self, step: u64) -> List<u8> {
+  envelope.wrap(:checkpoint, step, bytes.encode(@checkpoint()))
+}
+
+// Loads the checkpoint for the weights of `step`. Returns the table, as if its open batches had
+// been finished, and those batches' resets. Apply them at once, since nothing will report them
+// again.
+pub fn Table.restore(saved: [u8], step: u64) -> (Table, List<Reset>) fails LoadError {
+  body = envelope.unwrap(:checkpoint, step, saved)
+  checkpoint = bytes.try_decode<Checkpoint>(body) else fail :damaged
+  checkpoint.restore() else fail :damaged
+}
+
+fn Table.checkpoint(self) -> Checkpoint {
+  Checkpoint {
+    settings: @settings,
+    probation: @probation,
+    rows: @private_rows.saved(),
+    sightings_since_aging: @sightings_since_aging,
+    owed_resets: @owed_resets(),
+  }
+}
+
+fn Table.owed_resets(self) -> List<Reset> {
+  @batches.owed_rows().map(row => {
+    Reset { row, id: @owner(row) else panic("a row that's in use has an owner") }
+  })
+}
+
+// Anyone can forge a checksum, so this returns none if the parts would break a rule.
+fn Checkpoint.restore(take self) -> (Table, List<Reset>)? {
+  Checkpoint { settings, probation, rows, sightings_since_aging, owed_resets } = take self
+  if rows.residents.size != settings.private_rows { return none }
+  if not probation.is_sized_for(settings.probation_slots) { return none }
+
+  private_rows = try PrivateRows.restore(rows)
+  if not can_be_owed(owed_resets, private_rows) { return none }
+  index = try RowIndex.of(private_rows.owners(), settings.seed)
+  batches = OpenBatches(settings.private_rows)
+  (Table { settings, probation, index, private_rows, batches, sightings_since_aging }, owed_resets)
+}
+
+// Whether each reset names its row's owner, and no row is listed twice.
+fn can_be_owed(resets: [Reset], private_rows: PrivateRows) -> Bool {
+  var is_listed = List.filled(private_rows.size(), false)
+  for reset in resets {
+    if not private_rows.holds(reset.row, reset.id) or is_listed[reset.row] { return false }
+    is_listed[reset.row] = true
+  }
+
+  true
+}
