@@ -80,6 +80,8 @@ pub type Table {
   claim every row in 0..@settings.private_rows { not @is_in_use(row) or @owner(row) is not none }
   // No identifier has two rows.
   claim @private_rows.has_distinct_owners()
+  // Aging is never overdue.
+  claim if @settings.aging_period is some(period) { @sightings_since_aging < period }
   // No call frees or reassigns a row that an open batch uses.
   claim every method {
     @settings == old @settings and keeps_rows_in_use(old self, self)
@@ -416,8 +418,8 @@ pub fn Table.look_up(edit self, ids: [u64]) -> Batch uses Random {
   }
 
   // Aging comes last, when this batch's rows are already in use.
-  @sightings_since_aging += ids.size
-  if @settings.aging_period is some(period) and @sightings_since_aging >= period { @age() }
+  sightings = @sightings_since_aging + ids.size
+  if @settings.is_time_to_age(sightings) { @age() } else { @sightings_since_aging = sightings }
 
   Batch { rows, resets, ticket }
 }
@@ -705,6 +707,10 @@ fn Table.admit(edit self, id: u64) -> u32? {
 }
 
 fn Settings.hash(self, id: u64) -> Hash { Hash(id, @seed) }
+
+fn Settings.is_time_to_age(self, sightings: Int) -> Bool {
+  @aging_period is some(period) and sightings >= period
+}
 
 fn Table.shared_row_for(self, hash: Hash) -> u32 {
   u32(@settings.private_rows + hash.pick(@settings.shared_rows))

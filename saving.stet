@@ -5,6 +5,10 @@ part of admission
 // `wrong_step(step)`. The last two hold what the bytes have.
 pub type LoadError = envelope.LoadError
 
+// A table would take decades to count this far, so a higher count is forged. It could be so near a
+// Size's limit that a later lookup would panic.
+const highest_real_count = 1 << 55
+
 // The index is left out, since it follows from the rows. So are the batches, whose tokens are
 // random.
 data Checkpoint is Bytes {
@@ -51,6 +55,9 @@ fn Checkpoint.restore(take self) -> (Table, List<Reset>)? {
   Checkpoint { settings, probation, rows, sightings_since_aging, owed_resets } = take self
   if rows.residents.size != settings.private_rows { return none }
   if not probation.is_sized_for(settings.probation_slots) { return none }
+  if settings.is_time_to_age(sightings_since_aging) { return none }
+  if sightings_since_aging > highest_real_count { return none }
+  if rows.residents.any(resident => (resident?.count else 0) > highest_real_count) { return none }
 
   private_rows = try PrivateRows.restore(rows)
   if not can_be_owed(owed_resets, private_rows) { return none }

@@ -1,3 +1,7 @@
+import runtime
+import sim
+import tasks
+
 fn Table.restored(self) -> (Table, List<Reset>) { Table.restore(@save_checkpoint(10), 10) }
 
 test "a checkpoint keeps the settings, the owners and the newcomers' counts" {
@@ -61,4 +65,133 @@ test "open batches' resets are owed once, and their rows are held only on the or
   expect restored.see(3, 4) == [Reset { row: 1, id: 3 }]
   expect restored.run([1]) == ([0], [])
   expect Table.restore(second_open, 10).1 == [Reset { row: 1, id: 2 }]
+}
+
+fn finish_on_restored_table() {
+  var items = new_table(1)
+  original = items.look_up([1, 1, 1])
+  var restored = items.restored().0 catch _ { panic("the checkpoint was refused") }
+  own = restored.look_up([1, 1, 1])
+  restored.finish(take original)
+  restored.finish(take own)
+}
+
+test "a restored table treats the original's batches as another table's" {
+  sim.allow_panics(1)
+  expect tasks.isolated(() => finish_on_restored_table()) fails tasks.StopReport { .. }
+  expect runtime.last_stop() is some(stop) and stop.message.contains("the table that it came from")
+}
+
+// Tries every shorter beginning, every change of one byte, and every extra byte.
+fn expect_damage_refused(saved: [u8], load: fn([u8]) fails LoadError) {
+  for byte in 0..256 { expect load(concat([saved, [u8(byte)]])) fails :damaged }
+
+  var changed = copy saved
+  for at in 0..saved.size {
+    expect load(saved[..at]) fails :damaged
+    for flipped in 1..256 {
+      changed[at] = saved[at] ^ u8(flipped)
+      if at == 3 and changed[at] is 'C' | 'S' {
+        expect load(changed) fails :wrong_form
+      } else if 4 <= at < 8 {
+        expect load(changed) fails LoadError.unknown_version(changed.load_le32(4))
+      } else {
+        expect load(changed) fails :damaged
+      }
+    }
+
+    changed[at] = saved[at]
+  }
+}
+
+test "a checkpoint is refused if it's damaged, or from another step" {
+  var items = new_table(2)
+  _ = items.run([7, 7, 7, 8, 8])
+  saved = items.save_checkpoint(10)
+  expect_damage_refused(saved, damaged => { _ = Table.restore(damaged, 10) })
+  expect Table.restore(saved, 11) fails :wrong_step(10)
+}
+
+// 7 and 8 own rows 0 and 1, and rows 2 and 3 are free.
+fn honest_checkpoint() -> Checkpoint {
+  var items = new_table(4)
+  _ = items.run([7, 7, 7, 8, 8, 8])
+  items.checkpoint()
+}
+
+fn restore_forged(body: [u8]) -> (Table, List<Reset>) {
+  Table.restore(envelope.wrap(:checkpoint, 10, body), 10)
+}
+
+fn expect_forgery_refused(forge: fn(edit Checkpoint)) {
+  var checkpoint = honest_checkpoint()
+  expect restore_forged(bytes.encode(checkpoint)) succeeds
+  forge(edit checkpoint)
+  expect restore_forged(bytes.encode(checkpoint)) fails :damaged
+}
+
+test "a checkpoint that gives one identifier two rows is refused" {
+  expect_forgery_refused(forged => { forged.rows.residents[1] = Resident { id: 7, count: 1 } })
+}
+
+test "a free list that has an owned row, repeats a row or loses one is refused" {
+  free: List<u32> = each([3, 2, 1], [3, 1], [3, 3], [3], [3, 4])
+  expect_forgery_refused(forged => { forged.rows.free = free })
+}
+
+test "an owed reset that isn't for its row's owner, or is repeated, is refused" {
+  reset = Reset { row: each(0, 1, 2, 4, u32.max_value()), id: 7 }
+  expect_forgery_refused(forged => { forged.owed_resets = [Reset { row: 0, id: 7 }, reset] })
+}
+
+test "settings that don't fit the saved parts are refused, however much memory they ask for" {
+  for size in [3, 5, 1 << 31] {
+    expect_forgery_refused(forged => { forged.settings.private_rows = size })
+  }
+
+  for size in [8, 17, 1 << 56] {
+    expect_forgery_refused(forged => { forged.settings.probation_slots = size })
+  }
+}
+
+test "counters that no table could have are refused" {
+  expect_forgery_refused(forged => { forged.rows.hand = 4 })
+  expect_forgery_refused(forged => { forged.settings.aging_period = 6 })
+  expect_forgery_refused(forged => { forged.sightings_since_aging = 1 << 56 })
+  expect_forgery_refused(forged => {
+    forged.rows.residents[0] = Resident { id: 7, count: 1 << 56 }
+  })
+}
+
+// Probation's fields are private, so this puts a bucket in place of the empty one in the bytes.
+fn with_bucket(fingerprints: [u16; 8], counts: [u16; 8]) -> List<u8> {
+  empty = bytes.encode([u16(0); 8])
+  bucket = bytes.encode(fingerprints) + bytes.encode(counts)
+  bytes.encode(new_table(1).checkpoint()).replace(empty + empty, bucket)
+}
+
+test "a fingerprint with two counts is refused, and so is a count with no fingerprint" {
+  counts: [u16; 8] = [1, 2, 0, 0, 0, 0, 0, 0]
+  expect restore_forged(with_bucket([5, 6, 7, 0, 0, 0, 0, 0], counts)) succeeds
+  expect restore_forged(with_bucket([5, 5, 7, 0, 0, 0, 0, 0], counts)) fails :damaged
+  expect restore_forged(with_bucket([5, 0, 7, 0, 0, 0, 0, 0], counts)) fails :damaged
+}
+
+test "a checkpoint with any byte forged is refused, or else trains soundly" {
+  var body =
+    bytes.encode(Checkpoint { ..honest_checkpoint(), owed_resets: [Reset { row: 1, id: 8 }] })
+  at = each(0..body.size)
+  expect restore_forged(body[..at]) fails :damaged
+  for byte in 0..256 {
+    body[at] = u8(byte)
+    var (items, owed) = restore_forged(body) catch :damaged { continue }
+    expect owed.all(reset => items.private_row(reset.id) == reset.row)
+    _ = items.run([7, 8] + List.filled_by(200, n => u64(1000 + n / 10)))
+    for row in 0..items.row_count() {
+      if items.owner(row) is some(id) { expect items.peek([id]) == [u32(row)] }
+    }
+
+    for _ in 0..64 { items.age() }
+    expect items.resident_count() == 0
+  }
 }

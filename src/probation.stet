@@ -19,6 +19,8 @@ type Bucket {
       @fingerprints[i] == 0 or @fingerprints[i] != @fingerprints[j]
     }
   }
+  // Every count is some fingerprint's.
+  claim every slot in 0..bucket_size { @fingerprints[slot] != 0 or @counts[slot] == 0 }
 
 pub type Probation { buckets: List<Bucket>, draws: u64 = 0 } where buckets.size > 0
 
@@ -83,7 +85,7 @@ pub inline fn Probation.record(edit self, hash: Hash) -> u16 {
   usable = if own != 0 { own } else { vacant }
   var slot = usable.trailing_zeros()
   if usable == 0 {
-    @draws += 1
+    @draws = @draws +% 1  // It's a random generator's state, and a checkpoint may hold any.
     slot = Hash(@draws, 0).pick(bucket_size)
     bucket.counts[slot] -= 1
     if bucket.counts[slot] > 0 { return 0 }

@@ -47,3 +47,8 @@ test "a counter stops at 65,535" {
   for _ in 0..65_540 { _ = probation.record(Hash(1, 0)) }
   expect probation.count(Hash(1, 0)) == 65_535
 }
+
+test "a crowded bucket works from any state of the random generator" {
+  var probation = Probation { ..Probation(8), draws: u64.max_value() }
+  for id in 0..9 { expect probation.record(Hash(u64(id), 0)) == 1 }
+}
