@@ -11,10 +11,7 @@ import ./src/hashing { Hash }
 import ./src/open_batches { OpenBatches, Ticket }
 import ./src/private_rows { Placement, PrivateRows, Resident, SavedRows }
 import ./src/probation { Probation }
-import ./src/row_index { RowIndex }
-
-// A large table doesn't fit in the cache, so each pass asks for memory this many items ahead.
-const prefetch_distance = 16
+import ./src/row_index { RowIndex, prefetch_distance }
 
 // The limit lets a u32 number the private and shared rows together.
 pub type RowCount = Int where 1 <= it <= 1 << 31
@@ -496,23 +493,7 @@ pub simd fn Table.peek(self, ids: [u64]) -> List<u32> {
 
   hashes = ids.map(id => @settings.hash(id))
   var rows = hashes.map(hash => @shared_row_for(hash))
-
-  // This filters without a branch: every guess is stored, and the next overwrites a hopeless one.
-  var guesses = List.filled(ids.size, (0, u32(0))), kept = 0
-  for at, hash in hashes {
-    invariant kept <= at and guesses.size == ids.size
-    invariant every k in 0..kept { 0 <= guesses[k].0 < at }
-    invariant every i in 0..at {
-      @is_newcomer(ids[i]) or any k in 0..kept { guesses[k].0 == i }
-    }
-
-    if hashes.get(at + prefetch_distance) is some(later) { @index.prefetch(later) }
-    guess = @index.guess(hash)
-    guesses[kept] = (at, guess.row)
-    kept += Int(guess.is_possible)
-  }
-
-  guesses.truncate(kept)
+  guesses = @index.guess_all(hashes)
   for done, (at, row) in guesses {
     invariant rows.size == ids.size
     invariant every i, id in ids { @owner(rows[i]) == id or rows[i] == @shared_row(id) }

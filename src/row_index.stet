@@ -11,6 +11,9 @@ import ./slots { bucket_size, has_slot, matching }
 // With this many entries to a bucket on average, about one bucket in 250 overflows.
 const planned_load = 3
 
+// A large table doesn't fit in the cache, so each pass asks for memory this many items ahead.
+pub const prefetch_distance = 16
+
 const vacant: u16 = 0
 
 type Bucket {
@@ -107,6 +110,32 @@ pub inline fn RowIndex.guess(self, hash: Hash) -> Guess {
     is_possible: (found != 0) | (bucket.overflowed != 0),
     row: bucket.rows[found.trailing_zeros() % bucket_size],  // With no match, any slot will do.
   }
+}
+
+// Returns the position of each hash that may have an entry, with the guess at its row.
+pub inline fn RowIndex.guess_all(self, hashes: [Hash]) -> List<(Int, u32)> {
+  claim every (at, _) in result { 0 <= at < hashes.size }
+  claim every at, hash in hashes {
+    not @hashes().has(hash) or any k in 0..result.size { result[k].0 == at }
+  }
+
+  // This filters without a branch: every guess is stored, and the next overwrites a hopeless one.
+  var guesses = List.filled(hashes.size, (0, u32(0))), kept = 0
+  for at, hash in hashes {
+    invariant kept <= at and guesses.size == hashes.size
+    invariant every k in 0..kept { 0 <= guesses[k].0 < at }
+    invariant every i in 0..at {
+      not @hashes().has(hashes[i]) or any k in 0..kept { guesses[k].0 == i }
+    }
+
+    if hashes.get(at + prefetch_distance) is some(later) { @prefetch(later) }
+    guess = @guess(hash)
+    guesses[kept] = (at, guess.row)
+    kept += Int(guess.is_possible)
+  }
+
+  guesses.truncate(kept)
+  guesses
 }
 
 // Returns the row that was inserted with this hash and passes the test.
