@@ -12,6 +12,7 @@ import ./src/open_batches { OpenBatches, Ticket }
 import ./src/private_rows { Placement, PrivateRows, Resident, SavedRows }
 import ./src/probation { Probation }
 import ./src/row_index { RowIndex, prefetch_distance }
+import ./src/serving_map { SavedMap }
 
 // The limit lets a u32 number the private and shared rows together.
 pub type RowCount = Int where 1 <= it <= 1 << 31

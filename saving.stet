@@ -5,6 +5,9 @@ part of admission
 // `wrong_step(step)`. The last two hold what the bytes have.
 pub type LoadError = envelope.LoadError
 
+// A read-only table with no counts, which has `load`, `peek`, `owner` and `row_count`.
+pub type ServingMap = serving_map.ServingMap
+
 // A table would take decades to count this far, so a higher count is forged. It could be so near a
 // Size's limit that a later lookup would panic.
 const highest_real_count = 1 << 55
@@ -32,6 +35,15 @@ pub fn Table.restore(saved: [u8], step: u64) -> (Table, List<Reset>) fails LoadE
   body = envelope.unwrap(:checkpoint, step, saved)
   checkpoint = bytes.try_decode<Checkpoint>(body) else fail :damaged
   checkpoint.restore() else fail :damaged
+}
+
+// Returns the bytes for `ServingMap.load`. Batches may be open, and an identifier that one of them
+// admitted is served from its shared row, since its own may still have another's weights.
+pub fn Table.save_serving_map(self, step: u64) -> List<u8> {
+  var owners = @private_rows.owners()
+  for row in @batches.owed_rows() { owners[row] = none }
+  map = SavedMap { owners, shared_rows: @settings.shared_rows, seed: @settings.seed }
+  envelope.wrap(:serving_map, step, bytes.encode(map))
 }
 
 fn Table.checkpoint(self) -> Checkpoint {

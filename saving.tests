@@ -195,3 +195,35 @@ test "a checkpoint with any byte forged is refused, or else trains soundly" {
     expect items.resident_count() == 0
   }
 }
+
+// Returns the serving maps from before and after the batch that admits 2 is finished.
+fn two_maps() -> (List<u8>, List<u8>) {
+  var items = new_table(2)
+  _ = items.run([1, 1, 1])
+  batch = items.look_up([2, 2, 2, 1])
+  while_open = items.save_serving_map(10)
+  items.finish(take batch)
+  (while_open, items.save_serving_map(10))
+}
+
+test "an identifier is served from its shared row while its reset is owed" {
+  (while_open, after_finish) = two_maps()
+  map = ServingMap.load(while_open, 10)
+  expect map.row_count() == 6 and map.peek([]) == []
+  expect map.peek([1, 2, 9]) == [0, new_table(2).shared_row(2), new_table(2).shared_row(9)]
+  expect map.owner(0) == 1 and [-1, 1, 2, 6].all(row => map.owner(row) is none)
+  expect ServingMap.load(after_finish, 10).peek([1, 2]) == [0, 1]
+}
+
+test "a serving map is refused if it's damaged, or from another step" {
+  saved = two_maps().0
+  expect_damage_refused(saved, damaged => { _ = ServingMap.load(damaged, 10) })
+  expect ServingMap.load(saved, 11) fails :wrong_step(10)
+}
+
+test "neither form loads as the other" {
+  var items = new_table(2)
+  _ = items.run([7, 7, 7, 8, 8])
+  expect ServingMap.load(items.save_checkpoint(10), 10) fails :wrong_form
+  expect Table.restore(two_maps().0, 10) fails :wrong_form
+}

@@ -1,0 +1,23 @@
+data ForgedMap is Bytes { owners: List<u64?>, shared_rows: Int, seed: u64 }
+
+fn load_forged(owners: [u64?], shared_rows: Int) -> ServingMap {
+  body = bytes.encode(ForgedMap { owners, shared_rows, seed: 0 })
+  ServingMap.load(envelope.wrap(:serving_map, 10, body), 10)
+}
+
+test "a map that gives one identifier two rows is refused" {
+  expect load_forged([7, none, 8], 4).peek([8, 7]) == [2, 0]
+  expect load_forged([7, none, 7], 4) fails :damaged
+}
+
+test "a map with a shape that no table has is refused" {
+  expect load_forged([7], 1 << 31).row_count() == 1 + (1 << 31)
+  expect load_forged([7], each(-1, 0, 1 + (1 << 31))) fails :damaged
+  expect load_forged([], 4) fails :damaged
+}
+
+test "a map that claims two billion rows and holds two is refused" {
+  body = bytes.encode(ForgedMap { owners: [7, 8], shared_rows: 4, seed: 0 })
+  forged = body.replace([98, 7, 8], [123, 0, 0, 0, 128, 7, 8])  // Each list begins with its size.
+  expect ServingMap.load(envelope.wrap(:serving_map, 10, forged), 10) fails :damaged
+}
