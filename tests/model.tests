@@ -1,7 +1,9 @@
 // Compares the table with a plain version, which has no hashes and counts every identifier exactly.
-import admission { Batch, Reset, Settings, Table }
+import admission { Batch, Reset, ServingMap, Settings, Table }
 import random
 import ./traffic
+
+const id_count = 30
 
 data PlainTable {
   settings: Settings,
@@ -10,6 +12,8 @@ data PlainTable {
   counts: Map<u64, Int> = Map(),
   // The identifiers that each unfinished batch was given a private row for.
   open_batches: List<List<u64>> = [],
+  // The resets that each unfinished batch reported.
+  open_resets: List<List<Reset>> = [],
   rows_challenged: Int = 0,
   sightings: Int = 0,
 }
@@ -38,6 +42,7 @@ fn PlainTable.look_up(edit self, ids: [u64]) -> List<Reset> {
   }
 
   @open_batches[@open_batches.size - 1].retain(id => @owners.has(id))
+  @open_resets.push(resets)
   @sightings += ids.size
   if @settings.aging_period is some(period) and @sightings >= period { @age() }
   resets
@@ -62,6 +67,17 @@ fn PlainTable.age(edit self) {
   }
 }
 
+fn PlainTable.owed(self) -> List<Reset> { @open_resets.flat_map(resets => resets) }
+
+fn PlainTable.expect_served_by(self, items: Table) {
+  map = ServingMap.load(items.save_serving_map(10), 10) catch e { panic("{e}") }
+  served = @owners.map(owner => if @owed().any(reset => reset.id == owner) { none } else { owner })
+  ids = List.filled_by(id_count, id => u64(id))
+  expect map.row_count() == @owners.size + @settings.shared_rows
+  expect map.peek(ids) == ids.map(id => u32(served.find(id) else items.shared_row(id)))
+  for row, owner in served { expect map.owner(row) == owner }
+}
+
 test "with room in probation, the table agrees with the plain version" (seed: u64) {
   var rng = random.new(seed)
   settings = Settings {
@@ -72,7 +88,7 @@ test "with room in probation, the table agrees with the plain version" (seed: u6
   }
 
   var items = Table(settings), plain = PlainTable(settings), open = List<Batch>()
-  for step in traffic.steps(edit rng, 30) {
+  for step in traffic.steps(edit rng, id_count) {
     match step {
       :look_up(ids) => {
         batch = items.look_up(ids)
@@ -83,14 +99,21 @@ test "with room in probation, the table agrees with the plain version" (seed: u6
       :finish(position) => {
         items.finish(open.remove(position))
         plain.open_batches.remove(position)
+        plain.open_resets.remove(position)
       }
       :age => {
         items.age()
         plain.age()
       }
+      :restart => {
+        expect traffic.restart(edit items, edit open) == plain.owed()
+        plain.open_batches.clear()
+        plain.open_resets.clear()
+      }
     }
 
     for row, owner in plain.owners { expect items.owner(row) == owner }
+    plain.expect_served_by(items)
   }
 
   for batch in take open { items.finish(take batch) }

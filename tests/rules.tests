@@ -74,6 +74,10 @@ test "overlapping batches never disturb each other's weights" (seed: u64) {
         trainer.unfinished.remove(position)
       }
       :age => items.age()
+      :restart => {
+        _ = traffic.restart(edit items, edit open)  // This trainer has applied every reset.
+        trainer.unfinished.clear()
+      }
     }
 
     trainer.expect_own_weights(items)

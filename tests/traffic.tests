@@ -1,17 +1,23 @@
 // Random calls for the tests in this folder. They're drawn from a seed, since a generated list of
 // steps is seldom long enough to fill a table and then drain it.
+import admission { Batch, Reset, Table }
 import random
 
-// `finish` holds a position among the open batches.
-pub type Step = look_up(List<u64>) | finish(Int) | age
+// `finish` holds a position among the open batches. `restart` saves a checkpoint, and goes on from
+// it with no batch open.
+pub type Step = look_up(List<u64>) | finish(Int) | age | restart
 
 // The identifiers are below `id_count`, and the popular ones drift. Up to three batches are open at
-// once, and they finish in any order.
+// once, and they finish in any order. Half of the runs have no restart.
 pub fn steps(edit rng: random.Rng, id_count: Int) -> List<Step> {
   var drawn = List<Step>(), open = 0
+  has_restarts = rng.chance(0.5)
   for time in 0..60 {
     if rng.chance(0.1) {
       drawn.push(:age)
+    } else if has_restarts and rng.chance(0.15) {
+      drawn.push(:restart)
+      open = 0
     } else if open == 3 or (open > 0 and rng.chance(0.65)) {
       drawn.push(:finish(rng.below(open)))
       open -= 1
@@ -24,4 +30,12 @@ pub fn steps(edit rng: random.Rng, id_count: Int) -> List<Step> {
   }
 
   drawn
+}
+
+// Replaces the table with what its checkpoint restores, and returns the owed resets.
+pub fn restart(edit items: Table, edit open: List<Batch>) -> List<Reset> {
+  (restored, owed) = Table.restore(items.save_checkpoint(10), 10) catch e { panic("{e}") }
+  while open.pop() is some(batch) { items.finish(take batch) }
+  items = restored
+  owed
 }

@@ -1,0 +1,101 @@
+// Saves at random moments, with probation crowded and batches open.
+import admission { Batch, Reset, ServingMap, Settings, Table }
+import random
+import ./traffic
+
+const id_count = 40
+
+fn crowded_settings(edit rng: random.Rng) -> Settings {
+  Settings {
+    private_rows: 1 + rng.below(20),
+    shared_rows: 1 + rng.below(9),
+    admit_count: u16(1 + rng.below(4)),
+    probation_slots: 1 + rng.below(24),
+    aging_period: if rng.chance(0.8) { 1 + rng.below(300) } else { none },
+    seed: u64(rng.below(Int.max_value())) * 2,
+  }
+}
+
+test "a table that's restarted answers and saves just as one that isn't" (seed: u64, at_step: u64) {
+  var rng = random.new(seed)
+  settings = crowded_settings(edit rng)
+  var steady = Table(settings), steady_open = List<Batch>()
+  var restarted = Table(settings), restarted_open = List<Batch>()
+  for step in traffic.steps(edit rng, id_count) {
+    match step {
+      :look_up(ids) => {
+        expected = steady.look_up(ids)
+        batch = restarted.look_up(ids)
+        expect batch.rows == expected.rows and batch.resets == expected.resets
+        steady_open.push(take expected)
+        restarted_open.push(take batch)
+      }
+      :finish(position) => {
+        steady.finish(steady_open.remove(position))
+        restarted.finish(restarted_open.remove(position))
+      }
+      :age => {
+        steady.age()
+        restarted.age()
+      }
+      :restart => {
+        owed = traffic.restart(edit restarted, edit restarted_open)
+        expect owed == steady_open.flat_map(batch => batch.resets)
+        while steady_open.pop() is some(batch) { steady.finish(take batch) }
+      }
+    }
+
+    expect restarted.save_checkpoint(at_step) == steady.save_checkpoint(at_step)
+    expect restarted.save_serving_map(at_step) == steady.save_serving_map(at_step)
+  }
+
+  for batch in take steady_open { steady.finish(take batch) }
+  for batch in take restarted_open { restarted.finish(take batch) }
+}
+
+// Says whose weights each private row holds, going only by the resets that were applied.
+data Weights { trained_for: List<u64?> }
+
+fn Weights.apply(edit self, resets: [Reset]) {
+  for reset in resets { @trained_for[reset.row] = reset.id }
+}
+
+fn Weights.expect_own(self, ids: [u64], rows: [u32]) {
+  for at, row in rows {
+    expect row >= @trained_for.size or @trained_for[row] == ids[at]
+  }
+}
+
+// This trainer takes its batches in order, and applies their resets at the last possible moment.
+test "nobody trains on or is served another's weights, however far the trainer looks ahead" (
+  seed: u64,
+) {
+  var rng = random.new(seed)
+  var items = Table(crowded_settings(edit rng)), open = List<Batch>(), open_ids = List<List<u64>>()
+  var weights = Weights { trained_for: List.filled(items.settings.private_rows, none) }
+  everyone = List.filled_by(id_count, id => u64(id))
+  for step in traffic.steps(edit rng, id_count) {
+    match step {
+      :look_up(ids) => {
+        open.push(items.look_up(ids))
+        open_ids.push(ids)
+      }
+      :finish(_) => {
+        batch = open.remove(0)
+        weights.apply(batch.resets)
+        weights.expect_own(open_ids.remove(0), batch.rows)
+        items.finish(take batch)
+      }
+      :age => items.age()
+      :restart => {
+        weights.apply(traffic.restart(edit items, edit open))
+        open_ids.clear()
+      }
+    }
+
+    map = ServingMap.load(items.save_serving_map(10), 10) catch e { panic("{e}") }
+    weights.expect_own(everyone, map.peek(everyone))
+  }
+
+  for batch in take open { items.finish(take batch) }
+}
