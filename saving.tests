@@ -163,18 +163,19 @@ test "counters that no table could have are refused" {
   })
 }
 
-// Probation's fields are private, so this puts a bucket in place of the empty one in the bytes.
-fn with_bucket(fingerprints: [u16; 8], counts: [u16; 8]) -> List<u8> {
+// Probation's fields are private, so this puts a bucket in place of each empty one in the bytes.
+fn with_buckets(checkpoint: Checkpoint, fingerprints: [u16; 8], counts: [u16; 8]) -> List<u8> {
   empty = bytes.encode([u16(0); 8])
   bucket = bytes.encode(fingerprints) + bytes.encode(counts)
-  bytes.encode(new_table(1).checkpoint()).replace(empty + empty, bucket)
+  bytes.encode(checkpoint).replace(empty + empty, bucket)
 }
 
 test "a fingerprint with two counts is refused, and so is a count with no fingerprint" {
+  empty = new_table(1).checkpoint()
   counts: [u16; 8] = [1, 2, 0, 0, 0, 0, 0, 0]
-  expect restore_forged(with_bucket([5, 6, 7, 0, 0, 0, 0, 0], counts)) succeeds
-  expect restore_forged(with_bucket([5, 5, 7, 0, 0, 0, 0, 0], counts)) fails :damaged
-  expect restore_forged(with_bucket([5, 0, 7, 0, 0, 0, 0, 0], counts)) fails :damaged
+  expect restore_forged(with_buckets(empty, [5, 6, 7, 0, 0, 0, 0, 0], counts)) succeeds
+  expect restore_forged(with_buckets(empty, [5, 5, 7, 0, 0, 0, 0, 0], counts)) fails :damaged
+  expect restore_forged(with_buckets(empty, [5, 0, 7, 0, 0, 0, 0, 0], counts)) fails :damaged
 }
 
 test "a checkpoint with any byte forged is refused, or else trains soundly" {
@@ -226,4 +227,16 @@ test "neither form loads as the other" {
   _ = items.run([7, 7, 7, 8, 8])
   expect ServingMap.load(items.save_checkpoint(10), 10) fails :wrong_form
   expect Table.restore(two_maps().0, 10) fails :wrong_form
+}
+
+// Larger numbers take more bytes, and the full-size script's counts are small.
+test "a checkpoint takes at most 40 bytes a row, even if every resident is seen 2^47 times" {
+  var checkpoint = Table(Settings(1000, 4)).checkpoint()
+  checkpoint.rows.free = []
+  for row in 0..1000 {
+    checkpoint.rows.residents[row] = Resident { id: ~u64(row), count: 1 << 47 }
+  }
+
+  widest = with_buckets(checkpoint, [1, 2, 3, 4, 5, 6, 7, 65_535], [65_535; 8])
+  expect restore_forged(widest).0.save_checkpoint(10).size <= 40 * 1000
 }
