@@ -32,6 +32,13 @@ pub fn Table.save_checkpoint(self, step: u64) -> List<u8> {
 // been finished, and those batches' resets. Apply them at once, since nothing will report them
 // again.
 pub fn Table.restore(saved: [u8], step: u64) -> (Table, List<Reset>) fails LoadError {
+  // Whatever the bytes are, the table also meets all the claims on its type.
+  claim if succeeds {
+    result.0.batches.list == [] and are_owners_resets(result.1, result.0.private_rows)
+  }
+
+  claim never panics
+
   body = envelope.unwrap(:checkpoint, step, saved)
   checkpoint = bytes.try_decode<Checkpoint>(body) else fail :damaged
   checkpoint.restore() else fail :damaged
@@ -79,7 +86,14 @@ fn Checkpoint.restore(take self) -> (Table, List<Reset>)? {
 }
 
 // Whether each reset names its row's owner, and no row is listed twice.
+spec fn are_owners_resets(resets: [Reset], private_rows: PrivateRows) -> Bool {
+  resets.all_distinct(reset => reset.row)
+    and every reset in resets { private_rows.holds(reset.row, reset.id) }
+}
+
 fn can_be_owed(resets: [Reset], private_rows: PrivateRows) -> Bool {
+  claim result == are_owners_resets(resets, private_rows)
+
   var is_listed = List.filled(private_rows.size(), false)
   for reset in resets {
     if not private_rows.holds(reset.row, reset.id) or is_listed[reset.row] { return false }

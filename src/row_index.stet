@@ -80,15 +80,37 @@ pub fn RowIndex.new(capacity: Size) -> RowIndex {
   }
 }
 
+// Whether it has each row's owner, and nothing else.
+pub spec fn RowIndex.is_index_of(self, owners: [u64?], seed: u64) -> Bool {
+  @hashes().size == owners.size
+    and every row, owner in owners { @hashes()[row] == owner_hash(owner, seed) }
+}
+
+spec fn owner_hash(owner: u64?, seed: u64) -> Hash? { Hash(try owner, seed) }
+
+pub spec fn are_distinct(owners: [u64?]) -> Bool {
+  every row, owner in owners {
+    owner is none or every other in 0..row { owners[other] != owner }
+  }
+}
+
 // Indexes each row's owner. Returns none if an identifier has two rows.
 pub fn RowIndex.of(owners: [u64?], seed: u64) -> RowIndex? {
   require 1 <= owners.size <= 1 << 31
+  claim (result is not none) == are_distinct(owners)
+  claim if result is some(index) { index.is_index_of(owners, seed) }
+  claim never panics
 
   var index = RowIndex(owners.size)
   for row, owner in owners {
+    invariant are_distinct(owners[..row]) and index.hashes().size == owners.size
+    invariant every at in 0..owners.size {
+      index.hashes()[at] == if at < row { owner_hash(owners[at], seed) } else { none }
+    }
+
     id = owner else continue
     hash = Hash(id, seed)
-    if index.find(hash, other => owners.get(other) == some(owner)) is not none { return none }
+    if index.find(hash, other => other < row and owners[other] == id) is not none { return none }
     index.insert(hash, u32(row))
   }
 

@@ -2,7 +2,7 @@
 import bytes { Bytes }
 import ./envelope { LoadError }
 import ./hashing { Hash }
-import ./row_index { RowIndex, prefetch_distance }
+import ./row_index { RowIndex, are_distinct, prefetch_distance }
 
 // Every later version has to load these bytes.
 pub data SavedMap { owners: List<u64?>, shared_rows: Size, seed: u64 }
@@ -11,9 +11,21 @@ pub data SavedMap { owners: List<u64?>, shared_rows: Size, seed: u64 }
 pub SavedMap is Bytes
 
 pub type ServingMap { saved: SavedMap, index: RowIndex }
+  claim @index.is_index_of(@saved.owners, @saved.seed)
+  // No identifier has two rows.
+  claim are_distinct(@saved.owners)
+
+pub spec fn ServingMap.shared_row(self, id: u64) -> u32 { @shared_row_for(Hash(id, @saved.seed)) }
+
+// Whether the identifier owns this row, or else owns none and this is its shared row.
+spec fn ServingMap.is_row_of(self, row: u32, id: u64) -> Bool {
+  @owner(row) == id or (not @saved.owners.has(id) and row == @shared_row(id))
+}
 
 // Loads the serving map for the weights of `step`.
 pub fn ServingMap.load(saved: [u8], step: u64) -> ServingMap fails LoadError {
+  claim never panics
+
   body = envelope.unwrap(:serving_map, step, saved)
   map = bytes.try_decode<SavedMap>(body) else fail :damaged
   index = RowIndex.of(map.owners, map.seed) else fail :damaged
@@ -29,10 +41,20 @@ pub fn ServingMap.owner(self, row: Int) -> u64? { try @saved.owners.get(row) }
 
 // Returns each identifier's row.
 pub simd fn ServingMap.peek(self, ids: [u64]) -> List<u32> {
+  claim result.size == ids.size and every at, id in ids { @is_row_of(result[at], id) }
+  claim every row in result { row < @row_count() }
+  claim never panics
+
   hashes = ids.map(id => Hash(id, @saved.seed))
   var rows = hashes.map(hash => @shared_row_for(hash))
   guesses = @index.guess_all(hashes)
   for done, (at, _) in guesses {
+    invariant rows.size == ids.size
+    invariant every i, id in ids { @owner(rows[i]) == id or rows[i] == @shared_row(id) }
+    invariant every i, id in ids {
+      @is_row_of(rows[i], id) or any k in done..guesses.size { guesses[k].0 == i }
+    }
+
     if guesses.get(done + prefetch_distance) is some((_, later)) { @saved.owners.prefetch(later) }
     if @index.find(hashes[at], row => @owner(row) == ids[at]) is some(found) { rows[at] = found }
   }
