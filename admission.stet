@@ -170,6 +170,10 @@ spec fn Table.is_held(self, row: Int) -> Bool {
   @batches.list.last() is some(newest) and newest.rows.any(used => used == row)
 }
 
+spec fn Table.newest_reset_rows(self) -> [u32] {
+  if @batches.list.last() is some(newest) { newest.reset_rows } else { [] }
+}
+
 // Whether the same batches are open, and only the newest one's rows differ.
 spec fn has_same_batches(before: Table, after: Table) -> Bool {
   size = before.batches.list.size
@@ -281,6 +285,9 @@ pub fn Table.look_up(edit self, ids: [u64]) -> Batch uses Random {
   claim every row in 0..@settings.private_rows {
     @is_held(row) == result.rows.any(used => used == row)
   }
+
+  // Its resets are owed for as long as it's open.
+  claim @newest_reset_rows() == result.resets.map(reset => reset.row)
 
   // A resident that isn't displaced has each sighting counted, and is freed only if it's idle and
   // aging takes its count to 0.
@@ -519,6 +526,7 @@ fn Table.open_batch(edit self, rows: [u32]) -> (Ticket, List<Int>) {
   claim result.1 == range_list(0, rows.size).filter(at => rows[at] >= @settings.private_rows)
   claim @batches.list.last() is some(newest)
     and newest.ticket == result.0
+    and newest.reset_rows == []
     and @batches.list == old @batches.list + [newest]
   claim every open in old @batches.list { open.ticket != result.0 }
   claim every row in 0..@settings.private_rows { @is_held(row) == rows.any(used => used == row) }
@@ -607,6 +615,7 @@ simd fn Table.count_newcomers(edit self, newcomers: [u64]) -> List<Reset> {
 spec fn has_admitted(before: Table, after: Table, resets: [Reset]) -> Bool {
   after.settings == before.settings
     and has_same_batches(before, after)
+    and after.newest_reset_rows() == before.newest_reset_rows() + resets.map(reset => reset.row)
     and resets.all_distinct(reset => reset.row)
     and resets.all(reset => after.owner(reset.row) == reset.id and not before.is_in_use(reset.row))
     and every row in 0..before.settings.private_rows {
@@ -650,6 +659,8 @@ fn Table.admit(edit self, id: u64) -> u32? {
   proved require @batches.list.size > 0 and @is_newcomer(id)
   proved require @probation_count(id) >= @settings.admit_count
   claim has_same_batches(before, self)
+  claim @newest_reset_rows()
+    == before.newest_reset_rows() + if result is some(row) { [row] } else { [] }
   claim every row in 0..@settings.private_rows {
     is_given = result is some(given) and given == row
     (is_given or @private_rows.resident(row) == before.private_rows.resident(row))

@@ -64,6 +64,10 @@ fn Table.checkpoint(self) -> Checkpoint {
 }
 
 fn Table.owed_resets(self) -> List<Reset> {
+  claim result.map(reset => reset.row) == @batches.list.flat_map(batch => batch.reset_rows)
+  claim are_owners_resets(result, @private_rows)
+  claim never panics
+
   @batches.owed_rows().map(row => {
     Reset { row, id: @owner(row) else panic("a row that's in use has an owner") }
   })

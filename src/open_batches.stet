@@ -28,6 +28,19 @@ pub type OpenBatches {
     every row in batch.rows { row < @uses.size }
   }
   claim every row in 0..@uses.size { @uses[row] == times_listed(@list, row) }
+  // A batch uses the rows that it resets, and so no row is owed two resets.
+  claim every batch in @list {
+    every row in batch.reset_rows { batch.rows.has(row) }
+  }
+  claim have_distinct_resets(@list)
+
+spec fn have_distinct_resets(batches: [OpenBatch]) -> Bool {
+  every at, batch in batches {
+    batch.reset_rows.all_distinct(row => row) and every i in 0..at {
+      every row in batch.reset_rows { not batches[i].reset_rows.has(row) }
+    }
+  }
+}
 
 spec fn times_listed(batches: [OpenBatch], row: Int) -> Int {
   batches.sum(batch => batch.rows.count(used => used == row))
@@ -35,6 +48,10 @@ spec fn times_listed(batches: [OpenBatch], row: Int) -> Int {
 
 pub spec fn OpenBatches.is_listed(self, row: Int) -> Bool {
   any batch in @list { batch.rows.any(used => used == row) }
+}
+
+pub spec fn OpenBatches.is_owed(self, row: Int) -> Bool {
+  any batch in @list { batch.reset_rows.any(reset => reset == row) }
 }
 
 pub fn OpenBatches.new(row_count: Size) -> OpenBatches {
@@ -51,7 +68,31 @@ pub fn OpenBatches.is_in_use(self, row: Size) -> Bool {
 }
 
 // Returns the rows whose resets the caller may not have applied yet, oldest batch first.
-pub fn OpenBatches.owed_rows(self) -> List<u32> { @list.flat_map(batch => batch.reset_rows) }
+pub fn OpenBatches.owed_rows(self) -> List<u32> {
+  claim result.all_distinct(row => row)
+  claim every row: u32 { result.has(row) == @is_owed(row) }
+  claim every row in result { row < @row_count() and @is_listed(row) }
+
+  proof joined_resets(@list)
+  @list.flat_map(batch => batch.reset_rows)
+}
+
+proof fn joined_resets(batches: [OpenBatch]) {
+  spec joined = batches.flat_map(batch => batch.reset_rows)
+
+  require have_distinct_resets(batches)
+
+  claim joined.all_distinct(row => row)
+  claim every row: u32 {
+    joined.has(row) == any batch in batches { batch.reset_rows.has(row) }
+  }
+
+  if batches.last() is some(newest) {
+    earlier = batches[..batches.size - 1]
+    joined_resets(earlier)
+    prove joined == earlier.flat_map(batch => batch.reset_rows) + newest.reset_rows
+  }
+}
 
 pub fn OpenBatches.open(edit self, take rows: List<u32>) -> Ticket {
   proved require every row in rows { row < @row_count() }
@@ -67,7 +108,7 @@ pub fn OpenBatches.open(edit self, take rows: List<u32>) -> Ticket {
 
 // Adds a row that has just got a new owner.
 pub fn OpenBatches.add_to_newest(edit self, row: u32) {
-  proved require @list.size > 0 and row < @row_count()
+  proved require @list.size > 0 and row < @row_count() and not @is_listed(row)
 
   edit newest = @list[@list.size - 1]
   newest.rows.push(row)
