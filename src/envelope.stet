@@ -35,7 +35,24 @@ pub LoadError is Shown {
   }
 }
 
+// Whether these bytes are whole, and of this form, version and step.
+pub spec fn is_intact(form: Form, step: u64, saved: [u8]) -> Bool {
+  end = saved.size - checksum_size
+  end >= header_size
+    and saved.load_le32(0) == form.tag
+    and saved.load_le32(4) == version
+    and saved.load_le64(8) == step
+    and saved.load_le64(16) == end - header_size
+    and saved.load_le64(end) == crc.crc64_of(0, saved[..end])
+}
+
+pub spec fn holds(form: Form, step: u64, saved: [u8], body: [u8]) -> Bool {
+  is_intact(form, step, saved) and saved[header_size..saved.size - checksum_size] == body
+}
+
 pub fn wrap(form: Form, step: u64, body: [u8]) -> List<u8> {
+  claim holds(form, step, result, body)
+
   var saved = List<u8>()
   saved.reserve(header_size + body.size + checksum_size)
   saved.put_le32(form.tag)
@@ -49,6 +66,20 @@ pub fn wrap(form: Form, step: u64, body: [u8]) -> List<u8> {
 
 // Returns the body.
 pub fn unwrap(form: Form, step: u64, saved: [u8]) -> [u8] fails LoadError {
+  claim succeeds == is_intact(form, step, saved)
+  claim if succeeds { holds(form, step, saved, result) }
+  claim every saved_form: Form {
+    every saved_step: u64 {
+      if is_intact(saved_form, saved_step, saved) {
+        if saved_form != form {
+          fails :wrong_form
+        } else {
+          saved_step == step or fails LoadError.wrong_step(saved_step)
+        }
+      }
+    }
+  }
+
   tag = saved.le32(0) else fail :damaged
   if tag != form.tag {
     fail if Form.all.any(other => other.tag == tag) { :wrong_form } else { :damaged }
@@ -65,4 +96,24 @@ pub fn unwrap(form: Form, step: u64, saved: [u8]) -> [u8] fails LoadError {
   saved_step = saved.load_le64(8)
   if saved_step != step { fail :wrong_step(saved_step) }
   saved[header_size..end]
+}
+
+pub proof fn a_changed_size_is_refused(form: Form, step: u64, shorter: [u8], longer: [u8]) {
+  require shorter.size < longer.size and shorter == longer[..shorter.size]
+
+  claim not (is_intact(form, step, shorter) and is_intact(form, step, longer))
+}
+
+pub proof fn a_changed_byte_is_refused(form: Form, step: u64, saved: [u8], at: Int, byte: u8) {
+  require is_intact(form, step, saved), 0 <= at < saved.size, byte != saved[at]
+
+  claim not is_intact(form, step, saved.with_item_at(at, byte))
+
+  end = saved.size - checksum_size
+  if at < end {
+    crc.crc64_shows_change(0, saved[..end], at, byte)
+    prove saved.with_item_at(at, byte)[..end] == saved[..end].with_item_at(at, byte)
+  } else {
+    prove saved.with_item_at(at, byte)[..end] == saved[..end]
+  }
 }
