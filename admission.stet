@@ -11,7 +11,7 @@ import ./src/hashing { Hash }
 import ./src/open_batches { OpenBatches, Ticket }
 import ./src/private_rows { Placement, PrivateRows, Resident, SavedRows }
 import ./src/probation { Probation }
-import ./src/row_index { RowIndex, prefetch_distance }
+import ./src/row_index { RowIndex, are_distinct, prefetch_distance }
 import ./src/serving_map { SavedMap }
 
 // The limit lets a u32 number the private and shared rows together.
@@ -78,6 +78,7 @@ pub type Table {
   claim every row in 0..@settings.private_rows { not @is_in_use(row) or @owner(row) is not none }
   // No identifier has two rows.
   claim @private_rows.has_distinct_owners()
+  claim @probation.is_sized_for(@settings.probation_slots)
   // Aging is never overdue.
   claim if @settings.aging_period is some(period) { @sightings_since_aging < period }
   // No call frees or reassigns a row that an open batch uses.

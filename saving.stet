@@ -37,6 +37,7 @@ pub fn Table.restore(saved: [u8], step: u64) -> (Table, List<Reset>) fails LoadE
     result.0.batches.list == [] and are_owners_resets(result.1, result.0.private_rows)
   }
 
+  claim if succeeds { envelope.is_intact(:checkpoint, step, saved) }
   claim never panics
 
   body = envelope.unwrap(:checkpoint, step, saved)
@@ -47,13 +48,36 @@ pub fn Table.restore(saved: [u8], step: u64) -> (Table, List<Reset>) fails LoadE
 // Returns the bytes for `ServingMap.load`. Batches may be open, and an identifier that one of them
 // admitted is served from its shared row, since its own may still have another's weights.
 pub fn Table.save_serving_map(self, step: u64) -> List<u8> {
+  envelope.wrap(:serving_map, step, bytes.encode(@saved_map()))
+}
+
+fn Table.saved_map(self) -> SavedMap {
+  claim result.owners.size == @settings.private_rows
+    and every row, owner in result.owners { owner == @served_owner(row) }
+
+  claim are_distinct(result.owners)
+  claim result.shared_rows == @settings.shared_rows and result.seed == @settings.seed
+
   var owners = @private_rows.owners()
-  for row in @batches.owed_rows() { owners[row] = none }
-  map = SavedMap { owners, shared_rows: @settings.shared_rows, seed: @settings.seed }
-  envelope.wrap(:serving_map, step, bytes.encode(map))
+  owed = @batches.owed_rows()
+  for done, row in owed {
+    invariant owners.size == @settings.private_rows and every at, owner in owners {
+      owner == if owed[..done].has(u32(at)) { none } else { @owner(at) }
+    }
+
+    owners[row] = none
+  }
+
+  SavedMap { owners, shared_rows: @settings.shared_rows, seed: @settings.seed }
+}
+
+spec fn Table.served_owner(self, row: Int) -> u64? {
+  if @batches.is_owed(row) { none } else { @owner(row) }
 }
 
 fn Table.checkpoint(self) -> Checkpoint {
+  claim @is_saved_in(result)
+
   Checkpoint {
     settings: @settings,
     probation: @probation,
@@ -64,8 +88,7 @@ fn Table.checkpoint(self) -> Checkpoint {
 }
 
 fn Table.owed_resets(self) -> List<Reset> {
-  claim result.map(reset => reset.row) == @batches.list.flat_map(batch => batch.reset_rows)
-  claim are_owners_resets(result, @private_rows)
+  claim @owes(result)
   claim never panics
 
   @batches.owed_rows().map(row => {
@@ -75,6 +98,12 @@ fn Table.owed_resets(self) -> List<Reset> {
 
 // Anyone can forge a checksum, so this returns none if the parts would break a rule.
 fn Checkpoint.restore(take self) -> (Table, List<Reset>)? {
+  claim every items: Table {
+    if items.has_real_counts() and items.is_saved_in(old self) {
+      result is some(outcome) and items.is_restored_as(outcome)
+    }
+  }
+
   Checkpoint { settings, probation, rows, sightings_since_aging, owed_resets } = take self
   if rows.residents.size != settings.private_rows { return none }
   if not probation.is_sized_for(settings.probation_slots) { return none }
@@ -105,4 +134,56 @@ fn can_be_owed(resets: [Reset], private_rows: PrivateRows) -> Bool {
   }
 
   true
+}
+
+spec fn Table.has_real_counts(self) -> Bool {
+  @sightings_since_aging <= highest_real_count
+    and every row in 0..@settings.private_rows { @count_in(row) <= highest_real_count }
+}
+
+spec fn Table.is_saved_in(self, checkpoint: Checkpoint) -> Bool {
+  checkpoint.settings == @settings
+    and checkpoint.probation == @probation
+    and @private_rows.is_saved_in(checkpoint.rows)
+    and checkpoint.sightings_since_aging == @sightings_since_aging
+    and @owes(checkpoint.owed_resets)
+}
+
+// Whether these are just the open batches' resets, oldest batch first.
+spec fn Table.owes(self, resets: [Reset]) -> Bool {
+  resets.map(reset => reset.row) == @batches.list.flat_map(batch => batch.reset_rows)
+    and are_owners_resets(resets, @private_rows)
+}
+
+// The index is rebuilt, and the batches are gone. Every other field is as it was.
+spec fn Table.is_restored_as(self, outcome: (Table, List<Reset>)) -> Bool {
+  (restored, owed) = outcome
+  restored.settings == @settings
+    and restored.probation == @probation
+    and restored.private_rows == @private_rows
+    and restored.sightings_since_aging == @sightings_since_aging
+    and @owes(owed)
+}
+
+pub proof fn a_checkpoint_restores(items: Table, step: u64) {
+  require items.has_real_counts()
+
+  claim items.is_restored_as(Table.restore(items.save_checkpoint(step), step))
+}
+
+spec fn Table.is_served_by(self, map: ServingMap) -> Bool {
+  map.row_count() == @row_count()
+    and (every row: Int { map.owner(row) == @served_owner(row) })
+    and every id: u64 { map.shared_row(id) == @shared_row(id) }
+}
+
+pub proof fn a_serving_map_loads(items: Table, step: u64) {
+  claim items.is_served_by(ServingMap.load(items.save_serving_map(step), step))
+
+  map = items.saved_map()
+  saved = items.save_serving_map(step)
+  prove envelope.unwrap(:serving_map, step, saved) == bytes.encode(map)
+  prove bytes.try_decode<SavedMap>(bytes.encode(map)) == map
+  prove RowIndex.of(map.owners, map.seed) is not none
+  prove serving_map.contents(ServingMap.load(saved, step)) == map
 }

@@ -13,6 +13,7 @@ pub type PrivateRows {
   // The next row to be challenged. It goes round the rows like a clock's hand.
   hand: Size = 0,
 } where 1 <= residents.size <= 1 << 31
+  claim @hand < @residents.size
   // The free list has no row that somebody owns, and no row twice.
   claim every row in @free { row < @residents.size and @residents[row] is none }
   claim every i in 0..@free.size {
@@ -33,12 +34,21 @@ pub fn PrivateRows.new(size: Size) -> PrivateRows {
 // What a checkpoint holds of the rows, before anything in it has been checked.
 pub data SavedRows { residents: List<Resident?>, free: List<u32>, hand: Size }
 
+pub spec fn PrivateRows.is_saved_in(self, saved: SavedRows) -> Bool {
+  saved.residents == @residents and saved.free == @free and saved.hand == @hand
+}
+
 pub fn PrivateRows.saved(self) -> SavedRows {
   SavedRows { residents: @residents, free: @free, hand: @hand }
 }
 
 // Returns none unless the hand is at a row, and the free list has just the unowned rows, once each.
 pub fn PrivateRows.restore(take saved: SavedRows) -> PrivateRows? {
+  claim if result is some(rows) { rows.is_saved_in(old saved) }
+  claim every rows: PrivateRows {
+    if rows.is_saved_in(old saved) { result == rows }
+  }
+
   SavedRows { residents, free, hand } = take saved
   if not hand < residents.size <= 1 << 31 { return none }
   if free.size != residents.count(resident => resident is none) { return none }

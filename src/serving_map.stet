@@ -15,6 +15,8 @@ pub type ServingMap { saved: SavedMap, index: RowIndex }
   // No identifier has two rows.
   claim are_distinct(@saved.owners)
 
+pub spec fn contents(map: ServingMap) -> SavedMap { map.saved }
+
 pub spec fn ServingMap.shared_row(self, id: u64) -> u32 { @shared_row_for(Hash(id, @saved.seed)) }
 
 // Whether the identifier owns this row, or else owns none and this is its shared row.
@@ -24,6 +26,7 @@ spec fn ServingMap.is_row_of(self, row: u32, id: u64) -> Bool {
 
 // Loads the serving map for the weights of `step`.
 pub fn ServingMap.load(saved: [u8], step: u64) -> ServingMap fails LoadError {
+  claim if succeeds { envelope.is_intact(:serving_map, step, saved) }
   claim never panics
 
   body = envelope.unwrap(:serving_map, step, saved)
