@@ -125,6 +125,14 @@ pub spec fn Table.is_open(self, batch: Batch) -> Bool {
   }
 }
 
+// Whether each private row has its owner's weights, unless an open batch has its reset.
+// `trained_for` says whose weights each one has.
+pub spec fn Table.fits_weights(self, trained_for: [u64?]) -> Bool {
+  trained_for.size == @settings.private_rows and every row, id in trained_for {
+    @owner(row) is none or @owner(row) == id or @batches.is_owed(row)
+  }
+}
+
 spec fn Table.completes_period(self, ids: [u64]) -> Bool {
   @settings.aging_period is some(period) and @sightings_since_aging + ids.size >= period
 }

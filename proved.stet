@@ -1,6 +1,6 @@
-// States the harm that overlapping batches must never do, as a trainer would see it. It uses only
-// the public calls, so it doesn't depend on how a table marks its rows.
-import ./admission { Table }
+// States the harm that overlapping batches and saving must never do, as a trainer would see it. It
+// uses only the public calls, so it doesn't depend on how a table marks its rows.
+import ./admission { Batch, ServingMap, Table }
 
 // Holds one batch open while an earlier and a later one finish and the table ages, and then looks
 // up another. The table may be in any state, with any other batches open.
@@ -37,4 +37,45 @@ pub fn open_batch_is_undisturbed(
   items.finish(take held)
   items.finish(take next)
   proof_only(is_undisturbed)
+}
+
+// A trainer that looks ahead may save its weights before it has applied the new resets.
+pub fn weights_fit_after_looking_ahead(
+  edit items: Table,
+  trained_for: [u64?],
+  ids: [u64],
+) -> Batch {
+  claim if (old items).fits_weights(trained_for) { items.fits_weights(trained_for) }
+
+  items.look_up(ids)
+}
+
+pub proof fn nobody_is_served_anothers_weights(
+  items: Table,
+  trained_for: [u64?],
+  step: u64,
+  ids: [u64],
+) {
+  require items.fits_weights(trained_for)
+
+  claim every at, row in ServingMap.load(items.save_serving_map(step), step).peek(ids) {
+    row >= trained_for.size or trained_for[row] == ids[at]
+  }
+
+  admission.a_serving_map_loads(items, step)
+}
+
+// Each resident's row has its own weights, or else is reset for it.
+pub proof fn nobody_resumes_on_anothers_weights(items: Table, trained_for: [u64?], step: u64) {
+  require items.fits_weights(trained_for), items.has_real_counts()
+
+  claim if Table.restore(items.save_checkpoint(step), step) returns (restored, owed) {
+    every row, id in trained_for {
+      if restored.owner(row) is some(owner) and id != owner {
+        any reset in owed { reset.row == row and reset.id == owner }
+      }
+    }
+  }
+
+  admission.a_checkpoint_restores(items, step)
 }

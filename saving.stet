@@ -136,7 +136,8 @@ fn can_be_owed(resets: [Reset], private_rows: PrivateRows) -> Bool {
   true
 }
 
-spec fn Table.has_real_counts(self) -> Bool {
+// This is true of any table that has had no more than 2^55 sightings.
+pub spec fn Table.has_real_counts(self) -> Bool {
   @sightings_since_aging <= highest_real_count
     and every row in 0..@settings.private_rows { @count_in(row) <= highest_real_count }
 }
@@ -153,6 +154,9 @@ spec fn Table.is_saved_in(self, checkpoint: Checkpoint) -> Bool {
 spec fn Table.owes(self, resets: [Reset]) -> Bool {
   resets.map(reset => reset.row) == @batches.list.flat_map(batch => batch.reset_rows)
     and are_owners_resets(resets, @private_rows)
+    and every row in 0..@settings.private_rows {
+      @batches.is_owed(row) == resets.any(reset => reset.row == row)
+    }
 }
 
 // The index is rebuilt, and the batches are gone. Every other field is as it was.
