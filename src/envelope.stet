@@ -110,10 +110,5 @@ pub proof fn a_changed_byte_is_refused(form: Form, step: u64, saved: [u8], at: I
   claim not is_intact(form, step, saved.with_item_at(at, byte))
 
   end = saved.size - checksum_size
-  if at < end {
-    crc.crc64_shows_change(0, saved[..end], at, byte)
-    prove saved.with_item_at(at, byte)[..end] == saved[..end].with_item_at(at, byte)
-  } else {
-    prove saved.with_item_at(at, byte)[..end] == saved[..end]
-  }
+  if at < end { crc.crc64_shows_change(0, saved[..end], at, byte) }
 }

@@ -144,6 +144,7 @@ pub inline fn RowIndex.guess_all(self, hashes: [Hash]) -> List<(Int, u32)> {
   // This filters without a branch: every guess is stored, and the next overwrites a hopeless one.
   var guesses = List.filled(hashes.size, (0, u32(0))), kept = 0
   for at, hash in hashes {
+    // The guesses that are kept cover every hash so far that has an entry.
     invariant kept <= at and guesses.size == hashes.size
     invariant every k in 0..kept { 0 <= guesses[k].0 < at }
     invariant every i in 0..at {
