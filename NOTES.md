@@ -1,7 +1,7 @@
 # Notes
 
 ## Open questions
-None.
+- **Does loading have to be quick even for hostile bytes?** Forged bytes that keep every rule are loaded. If their identifiers were chosen to collide under the seed, rebuilding the index takes quadratic time, as admitting them would have: 8 s for 200,000. Refusing them would also refuse a real table that had seen such traffic.
 
 ## Rules that must always hold
 1. No two admitted identifiers ever share a private row.
@@ -32,4 +32,5 @@ None.
 - Restoring a checkpoint returns the resets that were owed at the save, oldest batch first and each in its own order. The restored table has no batch open and owes nothing, and treats the original's batches as another table's.
 - A serving map answers as the table did at the save, except that an identifier whose reset was owed gets its shared row, and its private row has no owner. It holds no counts and no probation.
 - Loading refuses the other form, an unknown version, damage and another step, in that order. Bytes that name neither form count as damaged, and so do forged ones that would break a rule.
+- A checkpoint counts as forged if a resident's count, or the sightings since the last aging, are above 2^55. No real table gets there, and a later lookup could overflow.
 - With a million private rows, default settings and no batch open, a checkpoint takes at most 40 MB and a serving map at most 13 MB. Saving or loading takes about a second at most.

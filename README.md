@@ -44,10 +44,43 @@ To change a default, write `Settings { ..Settings(1_000_000, 1000), admit_count:
 | `aging_period` | 32 for each private row | The sightings between agings. With `none`, you call `age()`. |
 | `seed` | 0 | Decides which identifiers share a row or a fingerprint. Keep it secret if outsiders choose your identifiers. |
 
-A resident's count is exact from its admission on, but a newcomer's is an estimate. It stops at 65,535, it loses sightings when probation is crowded, and a sighting has up to a 1 in 8,000 chance of matching another newcomer's fingerprint. A table can't be saved to disk.
+A resident's count is exact from its admission on, but a newcomer's is an estimate. It stops at 65,535, it loses sightings when probation is crowded, and a sighting has up to a 1 in 8,000 chance of matching another newcomer's fingerprint.
+
+## Saving
+Weights are useless without the table that says whose each row is, so save both at the same moment. Batches may be open. You store the bytes, and `step` is your training step, which ties them to the weights.
+
+```stet
+saved = items.save_checkpoint(step)
+
+// In a later process, with the weights of that step:
+var (items, owed) = Table.restore(saved, step)
+for reset in owed { weights[reset.row] = 0.0 }  // Do this before you train or save again.
+```
+
+demo/resume.stet saves to files, resumes and serves: `stet build demo/resume.stet -o tmp/resume && tmp/resume`.
+
+| Call | What it does |
+|-|-|
+| `save_checkpoint(step)` | Returns the whole table as bytes, settings included. |
+| `Table.restore(bytes, step)` | Returns the table as if its open batches had been finished, and those batches' resets, oldest first. These are the *owed* resets, and nothing reports them again. |
+| `save_serving_map(step)` | Returns a smaller form, with no counts and no probation. |
+| `ServingMap.load(bytes, step)` | Returns a read-only map with `peek(ids)`, `owner(row)` and `row_count()`. An identifier whose reset was owed gets its shared row, and its private row has no owner. |
+
+Loading fails with a `LoadError`:
+
+| Case | Meaning |
+|-|-|
+| `damaged` | The bytes are cut short, lengthened or changed, aren't a saved table, or would break a rule. |
+| `wrong_form` | They're the other form. |
+| `unknown_version(version)` | They're in a format that this version doesn't know. |
+| `wrong_step(step)` | They were saved at this other step. |
+
+Both forms hold the seed and the residents' identifiers in the clear. Their checksum only catches accidents, so a forgery that keeps the rules will load. It can take minutes if its identifiers were chosen to collide.
 
 ## Speed
-With the defaults, a table takes about 62 bytes for each private row, and up to 4 for each identifier in an open batch. bench/main.stet sends 300 million sightings of four billion items to a million rows, in batches of 4,096. On one core of a shared Xeon looking up and finishing took 25 to 40 ns an identifier, and up to 20 ms for a batch that aged the table. Build it as you would the demo.
+With the defaults, a table takes about 62 bytes for each private row, and up to 4 for each identifier and each reset in an open batch. bench/main.stet sends 300 million sightings of four billion items to a million rows, in batches of 4,096. On one core of a shared Xeon looking up and finishing took 25 to 40 ns an identifier, and up to 20 ms for a batch that aged the table. Build it as you would the demo.
+
+With a million residents, bench/saving.stet's checkpoint takes 29 MB and its serving map 9 MB. Saving or loading either took about 0.1 s or less, and the map's `peek` is as fast as the table's.
 
 ## What's proved
 These hold for any settings and any order of calls, for each call that returns. `stet doc admission.stet --list-claims` prints the claims.
@@ -58,7 +91,11 @@ These hold for any settings and any order of calls, for each call that returns. 
 - **Admission.** A newcomer gets a row only if its count in probation has reached `admit_count`. It displaces a resident only if that count is strictly higher than the resident's, and the resident is neither in the batch nor in use.
 - **Counts.** From the batch after its admission, a resident's count rises by exactly its sightings. A newcomer's starts at 0, and rises by no more than the sightings of newcomers with its bucket and fingerprint, so a collision can still admit it early. Aging halves both, and a lookup ages the table just when it completes a period.
 - **Free rows.** Aging frees just the idle rows that reach 0, and no row is ever lost. A lookup that admits fewer newcomers than there were free rows has displaced nobody, and left none waiting at `admit_count`. It has also admitted each newcomer whose sightings brought it to that count, whatever followed in the batch, provided that probation had room for it and no other newcomer in the batch had fallen in its bucket by then.
-- **Panics.** `peek` and `age` never panic, and the index never runs out of room.
+- **Checkpoints.** A checkpoint restores with the same settings, owners, counts, probation, order of free rows, next challenge and time until aging, and with no batch open. The owed resets are just the open batches' resets, in order. This holds unless a count has passed 2^55, which would take decades.
+- **Serving maps.** A map loads with the table's array size, shared rows and owners, except that a row whose reset is owed has no owner. Its `peek` returns the row that each identifier owns there, or else its shared row.
+- **Saved weights.** Suppose that at the save, each resident's row has its own weights or is owed a reset, which looking ahead keeps true. Then the map serves nobody another's private weights, and each restored resident has its own weights or an owed reset.
+- **Any bytes.** Whatever is loaded is refused, or else is a table or a map for which all the rules above hold, and whose owed resets each name a different row and its owner. Saved bytes are refused if they're cut short, lengthened or changed in one byte, or loaded as the other form or for another step.
+- **Panics.** `peek`, `age` and loading never panic, and the index never runs out of room.
 
 ## What's checked at run time
 - `finish` panics on another table's batch. It goes by a random token, so it has a 1 in 2^63 chance of missing one. That two tables draw different tokens is only tested.
@@ -69,6 +106,10 @@ These hold for any settings and any order of calls, for each call that returns. 
 - That a new resident's count includes the rest of the batch that admitted it.
 - That a stronger newcomer does displace a resident, which one it displaces, and which free row is given out.
 - That identifiers are spread evenly over the shared rows, and that the hash stays the same.
+- That a restored table goes on to give the same answers as the original. Its index is rebuilt, and it isn't proved that the index's layout never affects an admission.
+- That a trainer which applies each batch's resets before finishing it always has weights that it may save.
+- That every run saves the same bytes, and that today's still load. tests/samples/ has one of each form.
+- Which `LoadError` a loader gives, that it doesn't reserve the memory that bad bytes ask for, and the sizes and times. Damage to several bytes is left to a 64-bit CRC.
 - `with_batch` is proved to finish its batch only for the closures that this package passes it. That it does so when training fails is tested.
 
-The tests compare overlapping batches with a plain version that counts exactly, compare a batch with its sightings one at a time, and check the rules on a million rows.
+The tests compare overlapping batches with a plain version that counts exactly, compare a batch with its sightings one at a time, and check the rules on a million rows. They also restart at random moments beside a table that isn't restarted, and load a million rows in another process.
