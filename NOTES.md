@@ -1,7 +1,7 @@
 # Notes
 
 ## Open questions
-- **Does loading have to be quick even for hostile bytes?** Forged bytes that keep every rule are loaded. If their identifiers were chosen to collide under the seed, rebuilding the index takes quadratic time, as admitting them would have: 8 s for 200,000. Refusing them would also refuse a real table that had seen such traffic.
+- **Should a retired resident whose row is in use lose it when its batches finish?** The ticket says that a retired resident loses its row, but rule 3 forbids freeing one that an unfinished batch uses, and the rule wins. So its count goes to 0, and it keeps the row, which isn't returned. The caller has to retire it again once those batches are finished. Freeing it later by itself would need `finish` and `restore` to return rows to archive, and a new checkpoint format.
 
 ## Rules that must always hold
 1. No two admitted identifiers ever share a private row.
@@ -14,6 +14,8 @@
 8. Whatever bytes are loaded, the result is a refusal, or keeps every rule that a table always keeps. A refusal is never a panic.
 9. With weights saved at the same moment and the owed resets applied, nobody trains on or is served another identifier's private weights.
 10. Later versions load the bytes that this one saves.
+11. Retiring returns exactly the rows that it freed, each once.
+12. Retiring changes no other resident's row or count.
 
 ## Other rules that a user would notice
 - A row is in use until every batch that was given it is finished. Several batches may be open at once.
@@ -24,6 +26,11 @@
 - With no row free, each sighting at or above the admit count challenges the next eight rows in rotation, and displaces the weakest idle one that it beats. So a stronger newcomer isn't promised a row: traffic that repeats exactly can show it the same strong residents forever, while weaker ones stay.
 - A resident keeps the count that it had in probation. One that's displaced or freed starts again from 0.
 - A row is reported for resetting when it gets an owner, including its first, and not when it's freed.
+- Retiring frees each listed resident's row, unless it's in use, and returns those rows with their former owners in the order of the list. The row freed last is given out first.
+- A retired identifier's count goes to 0, whether it's a resident or a newcomer. So does the count of any newcomer with its bucket and fingerprint, even if the retired one was a resident or was never seen.
+- A retired resident whose row is in use stays an ordinary resident with a count of 0, also in what's saved. Its later sightings count. Once its row is idle, aging or a newcomer can take it as usual, and then nothing returns it for archiving.
+- Retiring isn't a ban or a sighting. It doesn't move the next aging, or change who is challenged next. An unknown identifier is no error, and listing one twice is the same as listing it once.
+- Retiring takes time in proportion to the list. A million identifiers take about a second at most, in one call or in a call each.
 - A table knows its batches by a random 63-bit token in each. Finishing another table's batch panics, and releases nothing.
 - A copy of a table has the batches that were open when it was made. Such a batch can be finished on either, and on the other it holds its rows and owes its resets for good, so copy a table between batches if both will go on training.
 - Automatic aging comes at the end of the lookup that completes a period, and only once, however large the batch is. Any aging starts a new period.
@@ -33,4 +40,5 @@
 - A serving map answers as the table did at the save, except that an identifier whose reset was owed gets its shared row, and its private row has no owner. It holds no counts and no probation.
 - Loading refuses the other form, an unknown version, damage and another step, in that order. Bytes that name neither form count as damaged, and so do forged ones that would break a rule.
 - A checkpoint counts as forged if a resident's count, or the sightings since the last aging, are above 2^55. No real table gets there, and a later lookup could overflow.
+- Loading needn't be quick for bytes whose identifiers were chosen to collide under the seed. They load if they keep every rule, but in quadratic time: 8 s for 200,000.
 - With a million private rows, default settings and no batch open, a checkpoint takes at most 40 MB and a serving map at most 13 MB. Saving or loading takes about a second at most.
