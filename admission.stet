@@ -50,6 +50,9 @@ pub fn Settings.new(private_rows: RowCount, shared_rows: RowCount) -> Settings {
 // Says that a private row now belongs to `id`, so its weights have to start afresh.
 pub data Reset { row: u32, id: u64 }
 
+// Says that the private row `row` is now free, and that `id` owned it.
+pub type Freed = private_rows.Freed
+
 // A batch's rows are in use until it's passed to `finish`, on the table that it came from.
 pub unique type Batch {
   // The row of each identifier, in the order that they were given.
@@ -500,6 +503,28 @@ pub fn Table.age(edit self) {
   }
 
   @sightings_since_aging = 0
+}
+
+// Takes these identifiers' counts to 0, and frees their private rows. Returns those rows in the
+// order of the list, so that their weights can be archived before another batch resets them.
+//
+// A row that an open batch uses keeps its owner, and isn't returned. Retire that identifier again
+// once the batch is finished.
+pub fn Table.retire(edit self, ids: [u64]) -> List<Freed> {
+  var freed = List<Freed>()
+  for id in ids {
+    // This is for a resident too, or it would come back to any count that its fingerprint has.
+    hash = @settings.hash(id)
+    @probation.forget(hash)
+
+    row = @private_row(id) else continue
+    if @private_rows.retire(row, @batches) {
+      @index.remove(hash, row)
+      freed.push(Freed { row, id })
+    }
+  }
+
+  freed
 }
 
 // Returns each identifier's current row without counting it, as evaluation and serving need.

@@ -238,3 +238,107 @@ test "with rows to spare, owners and counts don't depend on how sightings are ba
     expect together.private_rows == apart.private_rows
   }
 }
+
+test "a retired resident goes to its shared row, and the next newcomer gets its private one" {
+  var items = new_table(2)
+  _ = items.run([7, 7, 7, 8, 8, 8])
+  expect items.retire([7]) == [Freed { row: 0, id: 7 }]
+  expect items.owner(0) is none and items.resident_count() == 1
+  expect items.peek([7, 8]) == [items.shared_row(7), 1]
+  expect items.see(9, 3) == [Reset { row: 0, id: 9 }]
+}
+
+test "a retired bestseller that comes back earns a row as any newcomer does" {
+  var items = new_table(1)
+  _ = items.see(1, 100_000)
+  expect items.retire([1]) == [Freed { row: 0, id: 1 }]
+  expect items.retire([1]) == []
+  expect items.run([1, 1]) == ([items.shared_row(1), items.shared_row(1)], [])
+  expect items.see(1, 1) == [Reset { row: 0, id: 1 }]
+}
+
+test "retired rows are returned once each in the list's order, and the last is given out first" {
+  var items = new_table(3)
+  _ = items.run([1, 1, 1, 2, 2, 2, 3, 3, 3])
+  expect items.retire([]) == []
+  expect items.retire([3, 99, 1, 3]) == [Freed { row: 2, id: 3 }, Freed { row: 0, id: 1 }]
+  expect items.run([4, 4, 4, 5, 5, 5]).1 == [Reset { row: 0, id: 4 }, Reset { row: 2, id: 5 }]
+}
+
+test "a retired newcomer starts again from 0, and another keeps its count" {
+  var items = new_table(2)
+  _ = items.run([5, 5, 6, 6])
+  expect items.retire([5]) == []
+  expect items.run([5, 6]).1 == [Reset { row: 0, id: 6 }]
+  expect items.see(5, 1) == []
+  expect items.see(5, 1) == [Reset { row: 1, id: 5 }]
+}
+
+test "retiring clears the count that its fingerprint has, whether it was a resident or not" {
+  (retired, twin) = twins()
+  var items = new_table(2)
+  _ = items.see(retired, each(0, 3))
+  _ = items.see(twin, 2)
+  _ = items.retire([retired])
+
+  next = each(retired, twin)
+  expect items.see(next, 2) == []
+  expect items.see(next, 1) == [Reset { row: 0, id: next }]
+}
+
+test "retiring leaves a resident with the same fingerprint alone" {
+  (retired, twin) = twins()
+  var items = new_table(2)
+  _ = items.see(twin, 5)
+  _ = items.see(retired, each(0, 2, 3))
+  expect items.retire([retired]).all(freed => freed == Freed { row: 1, id: retired })
+  expect items.peek([twin, retired]) == [0, items.shared_row(retired)]
+  expect items.private_rows.resident(0) == Resident { id: twin, count: 5 }
+}
+
+test "retiring doesn't move the next aging" {
+  var items = Table(Settings { ..Settings(2, 4), aging_period: 5 })
+  _ = items.run([1, 1, 1])
+  _ = items.run([2, 2])
+  _ = items.run([3, 3, 3, 4])
+  expect items.retire([3, 8, 9]) == [Freed { row: 1, id: 3 }]
+  expect items.owner(0) == 1
+  _ = items.run([9])
+  expect items.owner(0) is none
+}
+
+test "retiring doesn't change who is challenged next" {
+  var items = new_table(16)
+  for id in 0..16 { _ = items.see(u64(id), 3) }
+  expect items.see(100, 3) == []
+  expect items.retire([2]) == [Freed { row: 2, id: 2 }]
+  expect items.see(101, 3) == [Reset { row: 2, id: 101 }]
+  expect items.see(100, 1) == [Reset { row: 8, id: 100 }]
+}
+
+test "a row can't be retired until every batch that uses it is finished" {
+  var items = new_table(2)
+  _ = items.see(2, 3)
+  var first = items.look_up([1, 1, 1]), second = items.look_up([1])
+  if each(false, true) { swap(edit first, edit second) }
+  expect items.retire([1, 2]) == [Freed { row: 0, id: 2 }]
+  items.finish(take first)
+  expect items.retire([1]) == []
+  expect items.run([3, 3, 3, 4, 4, 4]).1 == [Reset { row: 0, id: 3 }]
+  items.finish(take second)
+  expect items.private_row(1) == 1
+  expect items.retire([1]) == [Freed { row: 1, id: 1 }]
+}
+
+test "a bestseller that's retired while in use loses its count, and so soon loses its row" {
+  var items = new_table(1)
+  batch = items.look_up(List.filled(100_000, u64(1)))
+  expect items.retire([1]) == []
+  items.finish(take batch)
+  if each(false, true) {
+    items.age()
+    expect items.owner(0) is none
+  }
+
+  expect items.see(2, 3) == [Reset { row: 0, id: 2 }]
+}

@@ -240,3 +240,29 @@ test "a checkpoint takes at most 40 bytes a row, even if every resident is seen 
   widest = with_buckets(checkpoint, [1, 2, 3, 4, 5, 6, 7, 65_535], [65_535; 8])
   expect restore_forged(widest).0.save_checkpoint(10).size <= 40 * 1000
 }
+
+test "both forms show what was retired" {
+  var items = new_table(3)
+  _ = items.run([1, 1, 1, 2, 2, 2, 3, 3, 3])
+  _ = items.retire([3, 99, 1, 3])
+
+  map = ServingMap.load(items.save_serving_map(10), 10)
+  expect map.owner(0) is none and map.owner(2) is none
+  expect map.peek([1, 2, 3]) == [items.shared_row(1), 1, items.shared_row(3)]
+
+  var (restored, owed) = items.restored()
+  expect owed == []
+  expect restored.run([4, 4, 4, 5, 5, 5]).1 == [Reset { row: 0, id: 4 }, Reset { row: 2, id: 5 }]
+}
+
+test "a resident that's retired while its reset is owed is restored with that reset and no count" {
+  var items = new_table(1)
+  batch = items.look_up(List.filled(9, u64(1)))
+  expect items.retire([1]) == []
+  saved = items.save_checkpoint(10)
+  items.finish(take batch)
+
+  var (restored, owed) = Table.restore(saved, 10)
+  expect owed == [Reset { row: 0, id: 1 }]
+  expect restored.see(2, 3) == [Reset { row: 0, id: 2 }]
+}

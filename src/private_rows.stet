@@ -159,6 +159,21 @@ fn PrivateRows.find_weaker(edit self, count: Size, batches: OpenBatches) -> u32?
 
 pub data Freed { row: u32, id: u64 }
 
+// Takes a resident's count to 0, and frees its row unless that's in use. Returns whether it did.
+pub fn PrivateRows.retire(edit self, row: u32, batches: OpenBatches) -> Bool {
+  proved require batches.row_count() == @size() and @resident(row) is not none
+
+  if batches.is_in_use(row) {
+    edit resident = @residents[row] else panic("only a resident is retired")
+    resident.count = 0
+    return false
+  }
+
+  @residents[row] = none
+  @free.push(row)
+  true
+}
+
 // Halves every count, rounding down, and frees each idle row whose count is then 0.
 pub fn PrivateRows.age(edit self, batches: OpenBatches) -> List<Freed> {
   proved require batches.row_count() == @size()
