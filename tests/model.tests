@@ -1,5 +1,5 @@
 // Compares the table with a plain version, which has no hashes and counts every identifier exactly.
-import admission { Batch, Reset, ServingMap, Settings, Table }
+import admission { Batch, Freed, Reset, ServingMap, Settings, Table }
 import random
 import ./traffic
 
@@ -67,6 +67,16 @@ fn PlainTable.age(edit self) {
   }
 }
 
+fn PlainTable.retire(edit self, ids: [u64]) -> List<Freed> {
+  listed = Set.of(ids).keys()
+  for id in listed { @counts[id] = 0 }
+  rows = listed.filter(id => not @is_in_use(id)).filter_map(id => @owners.find(id))
+  freed = rows.map(row => Freed { row: u32(row), id: @resident(row) })
+  for row in rows { @owners[row] = none }
+  @free.extend(rows)
+  freed
+}
+
 fn PlainTable.owed(self) -> List<Reset> { @open_resets.flat_map(resets => resets) }
 
 fn PlainTable.expect_served_by(self, items: Table) {
@@ -105,6 +115,7 @@ test "with room in probation, the table agrees with the plain version" (seed: u6
         items.age()
         plain.age()
       }
+      :retire(ids) => { expect items.retire(ids) == plain.retire(ids) }
       :restart => {
         expect traffic.restart(edit items, edit open) == plain.owed()
         plain.open_batches.clear()

@@ -38,6 +38,7 @@ test "a table that's restarted answers and saves just as one that isn't" (seed: 
         steady.age()
         restarted.age()
       }
+      :retire(ids) => { expect restarted.retire(ids) == steady.retire(ids) }
       :restart => {
         owed = traffic.restart(edit restarted, edit restarted_open)
         expect owed == steady_open.flat_map(batch => batch.resets)
@@ -51,6 +52,21 @@ test "a table that's restarted answers and saves just as one that isn't" (seed: 
 
   for batch in take steady_open { steady.finish(take batch) }
   for batch in take restarted_open { restarted.finish(take batch) }
+}
+
+test "retiring a list is the same as retiring each identifier in it once, by itself" (seed: u64) {
+  var rng = random.new(seed)
+  var together = Table(crowded_settings(edit rng))
+  for step in traffic.steps(edit rng, id_count) {
+    :look_up(ids) = step else continue
+    together.with_batch(ids, _ => {})
+
+    var apart = copy together
+    listed = List.filled_by(rng.below(12), _ => u64(rng.below(id_count)))
+    expect together.retire(listed + listed)
+      == Set.of(listed).keys().flat_map(id => apart.retire([id]))
+    expect together.save_checkpoint(10) == apart.save_checkpoint(10)
+  }
 }
 
 // Says whose weights each private row holds, going only by the resets that were applied.
@@ -87,6 +103,11 @@ test "nobody trains on or is served another's weights, however far the trainer l
         items.finish(take batch)
       }
       :age => items.age()
+      :retire(ids) => {
+        // What's archived is the former owner's.
+        freed = items.retire(ids)
+        weights.expect_own(freed.map(entry => entry.id), freed.map(entry => entry.row))
+      }
       :restart => {
         weights.apply(traffic.restart(edit items, edit open))
         open_ids.clear()

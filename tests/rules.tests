@@ -11,7 +11,7 @@ data Lookup { ids: List<u64>, rows: List<u32> }
 data Trainer {
   // Says whose weights each private row holds, going only by the resets.
   trained_for: Map<u32, u64> = Map(),
-  // Counts each identifier's sightings since it was last admitted, without aging.
+  // Counts each identifier's sightings since it was last admitted or retired, without aging.
   sightings: Map<u64, Int> = Map(),
   unfinished: List<Lookup> = [],
 }
@@ -32,6 +32,20 @@ fn Trainer.receive(edit self, ids: [u64], batch: Batch, settings: Settings) {
   }
 
   @unfinished.push(Lookup { ids, rows: batch.rows })
+}
+
+// Retires them, and checks that just the rows that are returned have changed hands.
+fn Trainer.retire(edit self, edit items: Table, ids: [u64]) {
+  var owners = List.filled_by(items.row_count(), row => items.owner(row))
+  for freed in items.retire(ids) {
+    expect ids.has(freed.id) and owners[freed.row].take() == freed.id
+  }
+
+  for row, owner in owners { expect items.owner(row) == owner }
+  for id in ids {
+    @sightings[id] = 0
+    if items.private_row(id) is some(row) { expect @unfinished.any(lookup => lookup.rows.has(row)) }
+  }
 }
 
 fn Trainer.expect_own_weights(self, items: Table) {
@@ -74,6 +88,7 @@ test "overlapping batches never disturb each other's weights" (seed: u64) {
         trainer.unfinished.remove(position)
       }
       :age => items.age()
+      :retire(ids) => trainer.retire(edit items, ids)
       :restart => {
         _ = traffic.restart(edit items, edit open)  // This trainer has applied every reset.
         trainer.unfinished.clear()

@@ -5,14 +5,19 @@ import random
 
 // `finish` holds a position among the open batches. `restart` saves a checkpoint, and goes on from
 // it with no batch open.
-pub type Step = look_up(List<u64>) | finish(Int) | age | restart
+pub type Step = look_up(List<u64>) | finish(Int) | age | retire(List<u64>) | restart
 
 // The identifiers are below `id_count`, and the popular ones drift. Up to three batches are open at
-// once, and they finish in any order. Half of the runs have no restart.
+// once, and they finish in any order. Half of the runs have no restart, and half retire nobody.
 pub fn steps(edit rng: random.Rng, id_count: Int) -> List<Step> {
   var drawn = List<Step>(), open = 0
   has_restarts = rng.chance(0.5)
+  has_retirements = rng.chance(0.5)
   for time in 0..60 {
+    if has_retirements and rng.chance(0.25) {
+      drawn.push(:retire(draw_ids(edit rng, rng.below(12), id_count, time)))
+    }
+
     if rng.chance(0.1) {
       drawn.push(:age)
     } else if has_restarts and rng.chance(0.15) {
@@ -22,14 +27,17 @@ pub fn steps(edit rng: random.Rng, id_count: Int) -> List<Step> {
       drawn.push(:finish(rng.below(open)))
       open -= 1
     } else {
-      size = rng.below(40)
-      ranks = List.filled_by(size, _ => rng.below(1 + rng.below(1 + rng.below(id_count))))
-      drawn.push(:look_up(ranks.map(rank => u64((rank + time) % id_count))))
+      drawn.push(:look_up(draw_ids(edit rng, rng.below(40), id_count, time)))
       open += 1
     }
   }
 
   drawn
+}
+
+fn draw_ids(edit rng: random.Rng, size: Size, id_count: Int, time: Int) -> List<u64> {
+  ranks = List.filled_by(size, _ => rng.below(1 + rng.below(1 + rng.below(id_count))))
+  ranks.map(rank => u64((rank + time) % id_count))
 }
 
 // Replaces the table with what its checkpoint restores, and returns the owed resets.
