@@ -511,8 +511,42 @@ pub fn Table.age(edit self) {
 // A row that an open batch uses keeps its owner, and isn't returned. Retire that identifier again
 // once the batch is finished.
 pub fn Table.retire(edit self, ids: [u64]) -> List<Freed> {
+  spec before = old self
+
+  // It returns exactly the rows that it freed, each once and with the owner that it had.
+  claim every entry in result {
+    before.owner(entry.row) == entry.id and @owner(entry.row) is none
+  }
+
+  claim result.all_distinct(entry => entry.row)
+  claim every row in 0..@settings.private_rows {
+    @owner(row) == before.owner(row) or result.any(entry => entry.row == row)
+  }
+
+  claim has_retired(before, self, ids)
+  claim are_in_order(result, ids)
+  claim @private_rows.free == before.private_rows.free + result.map(entry => entry.row)
+
+  // It isn't a sighting.
+  claim @sightings_since_aging == before.sightings_since_aging
+  claim @private_rows.hand == before.private_rows.hand and @batches == before.batches
+  claim never panics
+
   var freed = List<Freed>()
-  for id in ids {
+  for at, id in ids {
+    invariant every entry in freed {
+      before.owner(entry.row) == entry.id and @owner(entry.row) is none
+    }
+
+    invariant freed.all_distinct(entry => entry.row)
+    invariant every row in 0..@settings.private_rows {
+      @owner(row) == before.owner(row) or freed.any(entry => entry.row == row)
+    }
+
+    invariant has_retired(before, self, ids[..at])
+    invariant are_in_order(freed, ids)
+    invariant @private_rows.free == before.private_rows.free + freed.map(entry => entry.row)
+
     // This is for a resident too, or it would come back to any count that its fingerprint has.
     hash = @settings.hash(id)
     @probation.forget(hash)
@@ -525,6 +559,29 @@ pub fn Table.retire(edit self, ids: [u64]) -> List<Freed> {
   }
 
   freed
+}
+
+// Whether these identifiers have lost their counts and their idle rows. Nobody else has lost
+// anything, except a count in probation that's shared with one of them.
+spec fn has_retired(before: Table, after: Table, ids: [u64]) -> Bool {
+  (every row in 0..before.settings.private_rows {
+    if before.owner(row) is some(id) and ids.has(id) {
+      after.count_in(row) == 0 and after.owner(row) == if before.is_in_use(row) { id } else { none }
+    } else {
+      after.private_rows.resident(row) == before.private_rows.resident(row)
+    }
+  })
+    and every other: u64 {
+      is_lost = ids.any(id => before.shares_count(other, id))
+      after.probation_count(other) == if is_lost { 0 } else { before.probation_count(other) }
+    }
+}
+
+// Whether the rows are in the order that their owners first appear in the list.
+spec fn are_in_order(freed: [Freed], ids: [u64]) -> Bool {
+  every at, entry in freed {
+    ids.find(entry.id) is some(position) and every i in 0..at { ids[..position].has(freed[i].id) }
+  }
 }
 
 // Returns each identifier's current row without counting it, as evaluation and serving need.

@@ -1,14 +1,15 @@
-// States the harm that overlapping batches and saving must never do, as a trainer would see it. It
-// uses only the public calls, so it doesn't depend on how a table marks its rows.
-import ./admission { Batch, ServingMap, Table }
+// States the harm that overlapping batches, retiring and saving must never do, as a trainer would
+// see it. It uses only the public calls, so it doesn't depend on how a table marks its rows.
+import ./admission { Batch, Freed, ServingMap, Table }
 
-// Holds one batch open while an earlier and a later one finish and the table ages, and then looks
-// up another. The table may be in any state, with any other batches open.
+// Holds one batch open while an earlier and a later one finish, anyone is retired and the table
+// ages, and then looks up another. The table may be in any state, with any other batches open.
 pub fn open_batch_is_undisturbed(
   edit items: Table,
   earlier_ids: [u64],
   held_ids: [u64],
   later_ids: [u64],
+  retired_ids: [u64],
   next_ids: [u64],
 ) -> ProofOnly<Bool> {
   claim result
@@ -19,6 +20,7 @@ pub fn open_batch_is_undisturbed(
   items.finish(take later)
   prove items.is_open(held)
   items.finish(take earlier)
+  _ = items.retire(retired_ids)
   items.age()
   prove items.is_open(held)
   prove every at, row in held.rows {
@@ -48,6 +50,20 @@ pub fn weights_fit_after_looking_ahead(
   claim if (old items).fits_weights(trained_for) { items.fits_weights(trained_for) }
 
   items.look_up(ids)
+}
+
+// A row that's returned holds its former owner's weights, so nobody archives another's. The
+// trainer may still save its weights afterward.
+pub fn retiring_returns_the_owners_weights(
+  edit items: Table,
+  trained_for: [u64?],
+  ids: [u64],
+) -> List<Freed> {
+  claim if (old items).fits_weights(trained_for) {
+    items.fits_weights(trained_for) and every freed in result { trained_for[freed.row] == freed.id }
+  }
+
+  items.retire(ids)
 }
 
 pub proof fn nobody_is_served_anothers_weights(

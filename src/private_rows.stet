@@ -9,9 +9,10 @@ pub data Resident { id: u64, count: Size }
 
 pub type PrivateRows {
   residents: List<Resident?>,
-  free: List<u32>,
+  // The last one is given out first.
+  pub readonly free: List<u32>,
   // The next row to be challenged. It goes round the rows like a clock's hand.
-  hand: Size = 0,
+  pub readonly hand: Size = 0,
 } where 1 <= residents.size <= 1 << 31
   claim @hand < @residents.size
   // The free list has no row that somebody owns, and no row twice.
@@ -162,6 +163,13 @@ pub data Freed { row: u32, id: u64 }
 // Takes a resident's count to 0, and frees its row unless that's in use. Returns whether it did.
 pub fn PrivateRows.retire(edit self, row: u32, batches: OpenBatches) -> Bool {
   proved require batches.row_count() == @size() and @resident(row) is not none
+  claim result == not batches.is_listed(row)
+  claim every at, before in old @residents {
+    @residents[at] == if at == row { retired(before, batches.is_listed(row)) } else { before }
+  }
+
+  claim @free == old @free + if result { [row] } else { [] }
+  claim never panics
 
   if batches.is_in_use(row) {
     edit resident = @residents[row] else panic("only a resident is retired")
@@ -172,6 +180,10 @@ pub fn PrivateRows.retire(edit self, row: u32, batches: OpenBatches) -> Bool {
   @residents[row] = none
   @free.push(row)
   true
+}
+
+spec fn retired(before: Resident?, is_in_use: Bool) -> Resident? {
+  if is_in_use { Resident { ..try before, count: 0 } } else { none }
 }
 
 // Halves every count, rounding down, and frees each idle row whose count is then 0.
