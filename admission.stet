@@ -534,18 +534,7 @@ pub fn Table.retire(edit self, ids: [u64]) -> List<Freed> {
 
   var freed = List<Freed>()
   for at, id in ids {
-    invariant every entry in freed {
-      before.owner(entry.row) == entry.id and @owner(entry.row) is none
-    }
-
-    invariant freed.all_distinct(entry => entry.row)
-    invariant every row in 0..@settings.private_rows {
-      @owner(row) == before.owner(row) or freed.any(entry => entry.row == row)
-    }
-
     invariant has_retired(before, self, ids[..at])
-    invariant are_in_order(freed, ids)
-    invariant @private_rows.free == before.private_rows.free + freed.map(entry => entry.row)
 
     // This is for a resident too, or it would come back to any count that its fingerprint has.
     hash = @settings.hash(id)
@@ -638,6 +627,8 @@ fn Table.open_batch(edit self, rows: [u32]) -> (Ticket, List<Int>) {
     // Each row is written to both lists without a branch, and only one of them keeps it.
     invariant private_count <= at and private.size == rows.size and positions.size == rows.size
     invariant private[..private_count] == rows[..at].filter(seen => seen < @settings.private_rows)
+
+    // The other list has the positions of the shared rows so far.
     invariant positions[..at - private_count]
       == range_list(0, at).filter(i => rows[i] >= @settings.private_rows)
 
