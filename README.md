@@ -1,6 +1,6 @@
 # admission
 
-A Stet package that gives frequently seen identifiers their own rows in a fixed weight array, and sends rare ones to shared rows. Newcomers are counted by 16-bit fingerprints in a probation table, and those seen often enough earn an exact entry and a private row. Aging frees the rows that have fallen out of use. You keep the weights, and each batch tells you which rows to reset.
+A Stet package that gives frequently seen identifiers their own rows in a fixed weight array, and sends rare ones to shared rows. Newcomers are counted by 16-bit fingerprints in a probation table, and those seen often enough earn an exact entry and a private row. Aging frees the rows that have fallen out of use, and you can retire items that are discontinued. You keep the weights, and each batch tells you which rows to reset.
 
 ## Using it
 Add it to your project with `stet add DIR features/admission`, where DIR is this folder, and put `may use Random` below its entry in your package.stet. Random numbers only tie each batch to its table, and never affect a row.
@@ -30,6 +30,7 @@ An identifier is any u64. The private rows come first in the array, and the shar
 | `with_batch(ids, train)` | Does both around your closure, even if it fails. |
 | `peek(ids)` | Returns the current rows without counting, for evaluation and serving. |
 | `age()` | Halves every count now, and frees the idle rows that reach 0. |
+| `retire(ids)` | Takes their counts to 0, frees their idle rows, and returns those rows with their former owners. |
 | `private_row(id)`, `shared_row(id)`, `owner(row)` | Say where an identifier goes, and whose a row is. |
 | `row_count()`, `resident_count()` | Give the size of the array, and how many private rows are taken. |
 
@@ -45,6 +46,19 @@ To change a default, write `Settings { ..Settings(1_000_000, 1000), admit_count:
 | `seed` | 0 | Decides which identifiers share a row or a fingerprint. Keep it secret if outsiders choose your identifiers. |
 
 A resident's count is exact from its admission on, but a newcomer's is an estimate. It stops at 65,535, it loses sightings when probation is crowded, and a sighting has up to a 1 in 8,000 chance of matching another newcomer's fingerprint.
+
+## Retiring
+When items are discontinued, retire them, so that live ones can have their rows.
+
+```stet
+for freed in items.retire(discontinued) {
+  archive[freed.id] = weights[freed.row]  // Do this before you apply a later batch's resets.
+}
+```
+
+The rows come in the order of your list, and the last is given out first. Unknown and repeated identifiers are fine. It isn't a ban, so an item that comes back earns a row as any newcomer does. A newcomer that shares a retired item's count in probation loses it too.
+
+**A row that an open batch uses isn't freed or returned.** Its owner's count goes to 0, but it stays a resident, as `private_row(id)` shows. Retire it again as soon as that batch is finished, or else aging or a newcomer may take the row before you've archived it.
 
 ## Saving
 Weights are useless without the table that says whose each row is, so save both at the same moment. Batches may be open. You store the bytes, and `step` is your training step, which ties them to the weights.
@@ -75,12 +89,12 @@ Loading fails with a `LoadError`:
 | `unknown_version(version)` | They're in a format that this version doesn't know. |
 | `wrong_step(step)` | They were saved at this other step. |
 
-Both forms hold the seed and the residents' identifiers in the clear. Their checksum only catches accidents, so a forgery that keeps the rules will load. It can take minutes if its identifiers were chosen to collide.
+Both forms hold the seed and the residents' identifiers in the clear. Their checksum only catches accidents, so a forgery that keeps the rules will load. Loading has one known limit: it takes quadratic time if the identifiers were chosen to collide, which is 8 s for 200,000 and minutes for a million.
 
 ## Speed
 With the defaults, a table takes about 62 bytes for each private row, and up to 4 for each identifier and each reset in an open batch. bench/main.stet sends 300 million sightings of four billion items to a million rows, in batches of 4,096. On one core of a shared Xeon looking up and finishing took 25 to 40 ns an identifier, and up to 20 ms for a batch that aged the table. Build it as you would the demo.
 
-With a million residents, bench/saving.stet's checkpoint takes 29 MB and its serving map 9 MB. Saving or loading either took about 0.1 s or less, and the map's `peek` is as fast as the table's.
+With a million residents, bench/saving.stet's checkpoint takes 29 MB and its serving map 9 MB. Saving or loading either took about 0.1 s or less, and the map's `peek` is as fast as the table's. Retiring them all took about 0.1 s in one call, and under 0.2 s in a call each, in test/retire_a_million.stet.
 
 ## What's proved
 These hold for any settings and any order of calls, for each call that returns. `stet doc admission.stet --list-claims` prints the claims.
@@ -91,11 +105,12 @@ These hold for any settings and any order of calls, for each call that returns. 
 - **Admission.** A newcomer gets a row only if its count in probation has reached `admit_count`. It displaces a resident only if that count is strictly higher than the resident's, and the resident is neither in the batch nor in use.
 - **Counts.** From the batch after its admission, a resident's count rises by exactly its sightings. A newcomer's starts at 0, and rises by no more than the sightings of newcomers with its bucket and fingerprint, so a collision can still admit it early. Aging halves both, and a lookup ages the table just when it completes a period.
 - **Free rows.** Aging frees just the idle rows that reach 0, and no row is ever lost. A lookup that admits fewer newcomers than there were free rows has displaced nobody, and left none waiting at `admit_count`. It has also admitted each newcomer whose sightings brought it to that count, whatever followed in the batch, provided that probation had room for it and no other newcomer in the batch had fallen in its bucket by then.
+- **Retiring.** It frees just the listed residents' rows that aren't in use, and returns exactly those, each once, with its former owner and in the order of the list. They join the end of the free list in that order. Every listed identifier's count goes to 0, and so does any count in probation that's shared with one. No other owner or count changes, and nor do the next challenge, the time until aging or the open batches.
 - **Checkpoints.** A checkpoint restores with the same settings, owners, counts, probation, order of free rows, next challenge and time until aging, and with no batch open. The owed resets are just the open batches' resets, in order. This holds unless a count has passed 2^55, which would take decades.
 - **Serving maps.** A map loads with the table's array size, shared rows and owners, except that a row whose reset is owed has no owner. Its `peek` returns the row that each identifier owns there, or else its shared row.
-- **Saved weights.** Suppose that at the save, each resident's row has its own weights or is owed a reset, which looking ahead keeps true. Then the map serves nobody another's private weights, and each restored resident has its own weights or an owed reset.
+- **Saved weights.** Suppose that at the save, each resident's row has its own weights or is owed a reset, which looking ahead and retiring keep true. Then the map serves nobody another's private weights, and each restored resident has its own weights or an owed reset. On the same supposition, a row that `retire` returns has its former owner's weights.
 - **Any bytes.** Whatever is loaded is refused, or else is a table or a map for which all the rules above hold, and whose owed resets each name a different row and its owner. Saved bytes are refused if they're cut short, lengthened or changed in one byte, or loaded as the other form or for another step.
-- **Panics.** `peek`, `age` and loading never panic, and the index never runs out of room.
+- **Panics.** `peek`, `age`, `retire` and loading never panic, and the index never runs out of room.
 
 ## What's checked at run time
 - `finish` panics on another table's batch. It goes by a random token, so it has a 1 in 2^63 chance of missing one. That two tables draw different tokens is only tested.
@@ -105,6 +120,7 @@ These hold for any settings and any order of calls, for each call that returns. 
 - That a frequent newcomer gets a row in the end, if others compete for its bucket in probation.
 - That a new resident's count includes the rest of the batch that admitted it.
 - That a stronger newcomer does displace a resident, which one it displaces, and which free row is given out.
+- That listing an identifier twice saves the same bytes as listing it once, and how long retiring takes.
 - That identifiers are spread evenly over the shared rows, and that the hash stays the same.
 - That a restored table goes on to give the same answers as the original. Its index is rebuilt, and it isn't proved that the index's layout never affects an admission.
 - That a trainer which applies each batch's resets before finishing it always has weights that it may save.
@@ -112,4 +128,4 @@ These hold for any settings and any order of calls, for each call that returns. 
 - Which `LoadError` a loader gives, that it doesn't reserve the memory that bad bytes ask for, and the sizes and times. Damage to several bytes is left to a 64-bit CRC.
 - `with_batch` is proved to finish its batch only for the closures that this package passes it. That it does so when training fails is tested.
 
-The tests compare overlapping batches with a plain version that counts exactly, compare a batch with its sightings one at a time, and check the rules on a million rows. They also restart at random moments beside a table that isn't restarted, and load a million rows in another process.
+The tests compare overlapping batches with a plain version that counts exactly, compare a batch with its sightings one at a time, and check the rules on a million rows. They also retire at random moments, restart beside a table that isn't restarted, and load a million rows in another process.
