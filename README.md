@@ -99,18 +99,21 @@ With a million residents, bench/saving.stet's checkpoint takes 29 MB and its ser
 ## What's proved
 These hold for any settings and any order of calls, for each call that returns. `stet doc admission.stet --list-claims` prints the claims.
 
-- **Rows.** `look_up` and `peek` return the private row that each identifier owns, or its shared row if it owns none. So an identifier has one row throughout a batch, and no two share a private row. No identifier owns two rows, and every call leaves every resident in the index.
-- **Rows in use.** A row is in use just while a batch that was given it is open, and no call frees or reassigns it then. Only `finish` closes a batch. That returns only for a batch whose number and token are open on this table, and closes no other. proved.stet also states this from a trainer's side, for one pattern of overlapping batches.
+- **Rows.** `look_up` and `peek` return the private row that each identifier owns, or its shared row if it owns none. So an identifier has one row throughout a batch, and no two share a private row. No identifier owns two rows.
+- **Rows in use.** A row is in use just while a batch that was given it is open, and no call frees or reassigns it then. A batch stays open until it's finished, and finishing it closes no other.
 - **Resets.** A batch lists exactly the rows that got a new owner, each once and with that owner's identifier.
 - **Admission.** A newcomer gets a row only if its count in probation has reached `admit_count`. It displaces a resident only if that count is strictly higher than the resident's, and the resident is neither in the batch nor in use.
-- **Counts.** From the batch after its admission, a resident's count rises by exactly its sightings. A newcomer's starts at 0, and rises by no more than the sightings of newcomers with its bucket and fingerprint, so a collision can still admit it early. Aging halves both, and a lookup ages the table just when it completes a period.
-- **Free rows.** Aging frees just the idle rows that reach 0, and no row is ever lost. A lookup that admits fewer newcomers than there were free rows has displaced nobody, and left none waiting at `admit_count`. It has also admitted each newcomer whose sightings brought it to that count, whatever followed in the batch, provided that probation had room for it and no other newcomer in the batch had fallen in its bucket by then.
-- **Retiring.** It frees just the listed residents' rows that aren't in use, and returns exactly those, each once, with its former owner and in the order of the list. They join the end of the free list in that order. Every listed identifier's count goes to 0, and so does any count in probation that's shared with one. No other owner or count changes, and nor do the next challenge, the time until aging or the open batches.
+- **Counts.** From the batch after its admission, a resident's count rises by exactly its sightings. A newcomer's starts at 0, and is shared with any newcomers that have its fingerprint and fall in its bucket of probation. It rises by no more than their sightings together, so another's sightings can still win it a row, even a resident's. Aging halves every count, and a lookup ages the table just when it completes a period.
+- **Free rows.** Aging frees just the idle rows that reach 0, and no row is ever lost. If a lookup doesn't use up the free rows:
+  - It displaces nobody.
+  - It leaves none of that batch's newcomers waiting at `admit_count`. One that isn't in the batch goes on waiting, however high its count is.
+  - It admits each newcomer whose sightings bring it to that count, provided that probation had room for it, and no other newcomer in the batch had fallen in its bucket by then.
+- **Retiring.** It frees just the listed residents' rows that aren't in use, and returns exactly those, each once, with its former owner and in the order of the list. Every listed identifier's count goes to 0, and so does any count in probation that's shared with one. No other owner or count changes, and nor do the next challenge, the time until aging or the open batches.
 - **Checkpoints.** A checkpoint restores with the same settings, owners, counts, probation, order of free rows, next challenge and time until aging, and with no batch open. The owed resets are just the open batches' resets, in order. This holds unless a count has passed 2^55, which would take decades.
 - **Serving maps.** A map loads with the table's array size, shared rows and owners, except that a row whose reset is owed has no owner. Its `peek` returns the row that each identifier owns there, or else its shared row.
-- **Saved weights.** Suppose that at the save, each resident's row has its own weights or is owed a reset, which looking ahead and retiring keep true. Then the map serves nobody another's private weights, and each restored resident has its own weights or an owed reset. On the same supposition, a row that `retire` returns has its former owner's weights.
-- **Any bytes.** Whatever is loaded is refused, or else is a table or a map for which all the rules above hold, and whose owed resets each name a different row and its owner. Saved bytes are refused if they're cut short, lengthened or changed in one byte, or loaded as the other form or for another step.
-- **Panics.** `peek`, `age`, `retire` and loading never panic, and the index never runs out of room.
+- **Saved weights.** Suppose that each resident's row has its own weights or is owed a reset. Then a map that's saved now serves nobody another's private weights, a checkpoint restores each resident with its own weights or an owed reset, and a row that `retire` returns has its former owner's weights. `look_up` and `retire` keep that supposition true. The rest is up to you: apply a batch's resets before it's finished, even if training fails.
+- **Any bytes.** Whatever is loaded is refused, or else is a table or a map that keeps the rules above from then on, though a forged one may name the wrong owners. Each owed reset names a different row and its owner. Saved bytes are refused if they're cut short, lengthened or changed in one byte, or loaded as the other form or for another step.
+- **Panics.** `peek`, `age`, `retire` and loading never panic.
 
 ## What's checked at run time
 - `finish` panics on another table's batch. It goes by a random token, so it has a 1 in 2^63 chance of missing one. That two tables draw different tokens is only tested.
@@ -122,7 +125,7 @@ These hold for any settings and any order of calls, for each call that returns. 
 - That a stronger newcomer does displace a resident, which one it displaces, and which free row is given out.
 - That listing an identifier twice saves the same bytes as listing it once, and how long retiring takes.
 - That identifiers are spread evenly over the shared rows, and that the hash stays the same.
-- That a restored table goes on to give the same answers as the original. Its index is rebuilt, and it isn't proved that the index's layout never affects an admission.
+- That a restored table goes on to give the same answers as the original. Its index from identifiers to rows is rebuilt, and it isn't proved that the index's layout never affects an admission.
 - That a trainer which applies each batch's resets before finishing it always has weights that it may save.
 - That every run saves the same bytes, and that today's still load. tests/samples/ has one of each form.
 - Which `LoadError` a loader gives, that it doesn't reserve the memory that bad bytes ask for, and the sizes and times. Damage to several bytes is left to a 64-bit CRC.
