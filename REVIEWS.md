@@ -25,3 +25,25 @@ I saw each of these, and the likeliest to hurt come first. Unless a case gives a
 10. **Finishing is slow if very many batches are open.** With a million private rows, finishing 25,000 open batches, oldest first, took 0.5 s, and 200,000 took 55 s.
 11. **A copy keeps the original's open batches.** Copy a table while [1, 1, 1] is open, and finish that on the original. Neither 20 agings nor retiring [1] frees the copy's row.
 12. **A forgery that keeps the rules loads.** With its owner 77 changed to 78 and its checksum mended, a map serves 78 from 77's row.
+
+## 2027-01-08, a second review, at b492e6f
+**No bug found.** I looked where the first review didn't. An owner could fairly want each case below, or it needs a caller's mistake.
+
+### What I tried
+- 200,000 checkpoints and maps from an encoder of my own, with sound checksums, up to three forged fields or lists, and lists that claimed up to 2^64 - 1 items. Just those that my own check of the rules passed were loaded, and they kept the rules in use. Nothing panicked, and the process stayed under 30 MB.
+- Four tasks on several cores sharing one table through a locked port, for 400,000 batches, with retiring and both saves while batches were open. Nobody trained on, archived or was served another's weights.
+- 40 random runs with restarts and retiring, built as optimized, development, JavaScript and Wasm code. All four gave the same rows and saved bytes. `stet release` passes too.
+- Open batches kept in a List and a Deque, which works, and saving from inside `with_batch`, which doesn't compile.
+- Zipf traffic whose favorites all change, on 100 to a million rows, in batches of 64 to 50 million. Private rows served at least 94% as many sightings as the best choice of residents would.
+- Retiring and refilling a million rows 30 times. The last round was as fast as the first. The full table took 62 MB, and about twice that while it saved a checkpoint.
+
+### For the owner to decide
+I saw each of these, and the likeliest to hurt come first. The table and the notation are as above.
+
+1. **A log that's sorted by item can wipe every item's weights in every epoch, with rows to spare.** With 1,000 private rows and all the defaults, send 1,000 sightings of each of 0 to 499 in turn, in batches of 256, three times over. Each epoch resets all 500 items, and the last one's map has rows for just 316, though half the table was never needed. Shuffled, or with no automatic aging, all 500 keep their rows after one reset each. README.md doesn't warn that the order matters.
+2. **A caught panic leaves its batch open for good.** Share the table through a port, and have a `tasks.isolated` job look up [1, 1, 1] and panic. The next 1,000 batches of [1] get row 0 with no reset, yet a map saved after them serves 1 from its shared row, and a checkpoint still owes (0, 1), so resuming wipes that training. Neither 64 agings nor retiring frees the row, and no call shows or closes the lost batch.
+3. **Retiring just after a restore can archive another item's weights.** Look up [1, 1, 1], leave [2, 2, 2, 2] open, and save before applying its reset. Retiring [2] returns nothing on the original, but (0, 2) on the restored table, where row 0 has 1's weights until the owed reset is applied. README.md says to apply those "before you train or save again", and doesn't mention retiring. Its "Saved weights" rule reads as if it covered this, but the claim counts only an open batch's resets as owed.
+4. **Another table's bytes load if the step is the same.** Give two tables 2 private rows, as for users and items. Look up [1, 1, 1, 2, 2, 2] in one and [2, 2, 2, 1, 1, 1] in the other, and save at step 10. With the files swapped, both forms load, and give 1 and 2 each other's rows.
+5. **A narrowly displaced bestseller has to earn its whole count again.** After 1,000 sightings of 1 and 1,001 of 2, it takes 1,002 more of 1 to win the row back. By then it has been seen twice as often as 2.
+6. **Stale counts in probation can keep a frequent item from a free row.** Look up 1,000 sightings of 1 and 999 of each of 2 to 9, and retire [1]. The table is empty, yet 100 is admitted only at its 7,830th sighting.
+7. **A batch can favor a far weaker item.** One batch of three 9s and then 1,000 2s gives just (0, 9). And a resident that's seen once in each batch kept its row through 1,000 batches that each had 1,000 sightings of 2, even with the default aging.
