@@ -1,5 +1,6 @@
-// States the harm that overlapping batches, retiring and saving must never do, as a trainer would
-// see it. It uses only the public calls, so it doesn't depend on how a table marks its rows.
+// States the harm that overlapping batches, failures, retiring and saving must never do, as a
+// trainer would see it. It uses only the public calls, so it doesn't depend on how a table marks
+// its rows.
 import ./admission { Batch, Freed, ServingMap, Table }
 
 // Holds one batch open while an earlier and a later one finish, anyone is retired and the table
@@ -50,6 +51,24 @@ pub fn weights_fit_after_looking_ahead(
   claim if (old items).fits_weights(trained_for) { items.fits_weights(trained_for) }
 
   items.look_up(ids)
+}
+
+pub data Diverged {}
+
+// The weights may be saved, served and archived afterward, even if training fails at once.
+pub fn weights_fit_however_training_ends(
+  edit items: Table,
+  edit trained_for: List<u64?>,
+  ids: [u64],
+  diverges: Bool,
+) {
+  claim if (old items).fits_weights(old trained_for) { items.fits_weights(trained_for) }
+  claim fails == diverges
+
+  items.with_batch(ids, batch => {
+    if diverges { fail Diverged {} }
+    for reset in batch.resets { trained_for[reset.row] = reset.id }
+  })
 }
 
 // A row that's returned holds its former owner's weights, so nobody archives another's. The

@@ -1,24 +1,13 @@
 // Saves at random moments, with probation crowded and batches open.
-import admission { Batch, Reset, ServingMap, Settings, Table }
+import admission { Batch, Reset, ServingMap, Table }
 import random
 import ./traffic
 
 const id_count = 40
 
-fn crowded_settings(edit rng: random.Rng) -> Settings {
-  Settings {
-    private_rows: 1 + rng.below(20),
-    shared_rows: 1 + rng.below(9),
-    admit_count: u16(1 + rng.below(4)),
-    probation_slots: 1 + rng.below(24),
-    aging_period: if rng.chance(0.8) { 1 + rng.below(300) } else { none },
-    seed: u64(rng.below(Int.max_value())) * 2,
-  }
-}
-
 test "a table that's restarted answers and saves just as one that isn't" (seed: u64, at_step: u64) {
   var rng = random.new(seed)
-  settings = crowded_settings(edit rng)
+  settings = traffic.crowded_settings(edit rng)
   var steady = Table(settings), steady_open = List<Batch>()
   var restarted = Table(settings), restarted_open = List<Batch>()
   for step in traffic.steps(edit rng, id_count) {
@@ -56,7 +45,7 @@ test "a table that's restarted answers and saves just as one that isn't" (seed: 
 
 test "retiring a list is the same as retiring each identifier in it once, by itself" (seed: u64) {
   var rng = random.new(seed)
-  var together = Table(crowded_settings(edit rng))
+  var together = Table(traffic.crowded_settings(edit rng))
   for step in traffic.steps(edit rng, id_count) {
     :look_up(ids) = step else continue
     together.with_batch(ids, _ => {})
@@ -87,7 +76,9 @@ test "nobody trains on or is served another's weights, however far the trainer l
   seed: u64,
 ) {
   var rng = random.new(seed)
-  var items = Table(crowded_settings(edit rng)), open = List<Batch>(), open_ids = List<List<u64>>()
+  var items = Table(traffic.crowded_settings(edit rng))
+  var open = List<Batch>()
+  var open_ids = List<List<u64>>()
   var weights = Weights { trained_for: List.filled(items.settings.private_rows, none) }
   everyone = List.filled_by(id_count, id => u64(id))
   for step in traffic.steps(edit rng, id_count) {

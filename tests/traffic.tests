@@ -1,11 +1,22 @@
 // Random calls for the tests in this folder. They're drawn from a seed, since a generated list of
 // steps is seldom long enough to fill a table and then drain it.
-import admission { Batch, Reset, Table }
+import admission { Batch, Reset, Settings, Table }
 import random
 
 // `finish` holds a position among the open batches. `restart` saves a checkpoint, and goes on from
 // it with no batch open.
 pub type Step = look_up(List<u64>) | finish(Int) | age | retire(List<u64>) | restart
+
+pub fn crowded_settings(edit rng: random.Rng) -> Settings {
+  Settings {
+    private_rows: 1 + rng.below(20),
+    shared_rows: 1 + rng.below(9),
+    admit_count: u16(1 + rng.below(4)),
+    probation_slots: 1 + rng.below(24),
+    aging_period: if rng.chance(0.8) { 1 + rng.below(300) } else { none },
+    seed: u64(rng.below(Int.max_value())) * 2,
+  }
+}
 
 // The identifiers are below `id_count`, and the popular ones drift. Up to three batches are open at
 // once, and they finish in any order. Half of the runs have no restart, and half retire nobody.

@@ -1,5 +1,9 @@
 // Follows a trainer's weights, to see that nobody is given another's.
 import admission { Batch, Freed, Reset, ServingMap, Settings, Table }
+import random
+import ./traffic
+
+const id_count = 40
 
 data Diverged {}
 
@@ -25,6 +29,12 @@ fn Model.run(edit self, edit items: Table, ids: [u64]) {
   })
 }
 
+fn Model.expect_own(self, settings: Settings, ids: [u64], rows: [u32]) {
+  for at, row in rows {
+    expect row >= settings.private_rows or @weights[row].all(id => id == ids[at])
+  }
+}
+
 fn start(private_rows: Int) -> (Table, Model) {
   items = Table(Settings { ..Settings(private_rows, 4), aging_period: none })
   (items, Model { weights: List.filled(items.row_count(), []) })
@@ -44,4 +54,43 @@ test "a row is reset for its new owner, even if training fails before it does an
   model.run(edit items, [2, 2, 2, 2])
   expect model.weights[0] == [2, 2, 2, 2] and model.applied == resets
   expect items.retire([2]) == [Freed { row: 0, id: 2 }]
+}
+
+test "wherever training fails, nobody trains on, is served or archives another's weights" (
+  seed: u64,
+) {
+  var rng = random.new(seed)
+  settings = traffic.crowded_settings(edit rng)
+  var items = Table(settings), model = Model { weights: List.filled(items.row_count(), []) }
+  everyone = List.filled_by(id_count, id => u64(id))
+  for step in traffic.steps(edit rng, id_count) {
+    match step {
+      :look_up(ids) => {
+        items.with_batch(ids, batch => {
+          for reset in batch.resets {
+            if rng.chance(0.2) { fail Diverged {} }
+            model.reset(reset)
+          }
+
+          model.expect_own(settings, ids, batch.rows)
+          if rng.chance(0.3) { fail Diverged {} }
+          model.train(ids, batch)
+          if rng.chance(0.3) { fail Diverged {} }
+        }) catch Diverged(_) {}
+      }
+      :finish(_) => {}  // Every batch is finished already.
+      :age => items.age()
+      :retire(ids) => {
+        for freed in items.retire(ids) { model.expect_own(settings, [freed.id], [freed.row]) }
+      }
+      :restart => {
+        (restored, owed) = Table.restore(items.save_checkpoint(10), 10)
+        expect owed == []
+        items = restored
+      }
+    }
+
+    map = ServingMap.load(items.save_serving_map(10), 10)
+    model.expect_own(settings, everyone, map.peek(everyone))
+  }
 }
