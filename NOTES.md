@@ -16,6 +16,7 @@
 10. Later versions load the bytes that this one saves.
 11. Retiring returns exactly the rows that it freed, each once.
 12. Retiring changes no other resident's row or count.
+13. However training fails in `with_batch`, nobody trains on, is served or archives another identifier's private weights.
 
 ## Other rules that a user would notice
 - A row is in use until every batch that was given it is finished. Several batches may be open at once.

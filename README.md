@@ -27,14 +27,27 @@ An identifier is any u64. The private rows come first in the array, and the shar
 |-|-|
 | `look_up(ids)` | Counts the identifiers, admits those that have earned it, and returns a batch with `rows` and `resets`. |
 | `finish(batch)` | Lets the batch's rows be reclaimed. A program that drops a batch doesn't compile. |
-| `with_batch(ids, train)` | Does both around your closure, even if it fails. |
+| `with_batch(ids, edit weights, reset_row, train)` | Looks up, resets, trains and finishes in one go, as shown below. |
 | `peek(ids)` | Returns the current rows without counting, for evaluation and serving. |
 | `age()` | Halves every count now, and frees the idle rows that reach 0. |
 | `retire(ids)` | Takes their counts to 0, frees their idle rows, and returns those rows with their former owners. |
 | `private_row(id)`, `shared_row(id)`, `owner(row)` | Say where an identifier goes, and whose a row is. |
 | `row_count()`, `resident_count()` | Give the size of the array, and how many private rows are taken. |
 
-Several batches may be open at once, and may finish in any order. Apply a batch's resets as soon as you get it, since a later batch may use those rows too. `finish` panics if the batch came from another table.
+`with_batch` calls `reset_row` once for each of its batch's resets, in order, and then calls `train`. `reset_row` can't fail. If `train` fails, the batch is still finished, and you get the failure. Both are passed `weights`, which may be of any type.
+
+```stet
+items.with_batch(
+  [42, 7, 42, 42],
+  edit weights,
+  reset_row: (edit w, reset) => { w[reset.row] = 0.0 },
+  train: (edit w, batch) => {
+    for row in batch.rows { w[row] += 0.1 }
+  },
+)
+```
+
+Several batches may be open at once, and may finish in any order. Apply a batch's resets as soon as `look_up` returns it, since a later batch may use those rows too, and `with_batch` applies only its own. `finish` panics if the batch came from another table.
 
 To change a default, write `Settings { ..Settings(1_000_000, 1000), admit_count: 5 }`.
 
@@ -111,7 +124,8 @@ These hold for any settings and any order of calls, for each call that returns. 
 - **Retiring.** It frees just the listed residents' rows that aren't in use, and returns exactly those, each once, with its former owner and in the order of the list. Every listed identifier's count goes to 0, and so does any count in probation that's shared with one. No other owner or count changes, and nor do the next challenge, the time until aging or the open batches.
 - **Checkpoints.** A checkpoint restores with the same settings, owners, counts, probation, order of free rows, next challenge and time until aging, and with no batch open. The owed resets are just the open batches' resets, in order. This holds unless a count has passed 2^55, which would take decades.
 - **Serving maps.** A map loads with the table's array size, shared rows and owners, except that a row whose reset is owed has no owner. Its `peek` returns the row that each identifier owns there, or else its shared row.
-- **Saved weights.** Suppose that each resident's row has its own weights or is owed a reset. Then a map that's saved now serves nobody another's private weights, a checkpoint restores each resident with its own weights or an owed reset, and a row that `retire` returns has its former owner's weights. `look_up` and `retire` keep that supposition true. The rest is up to you: apply a batch's resets before it's finished, even if training fails.
+- **Saved weights.** Suppose that each resident's row has its own weights or is owed a reset. Then a map that's saved now serves nobody another's private weights, a checkpoint restores each resident with its own weights or an owed reset, and a row that `retire` returns has its former owner's weights. `look_up` and `retire` keep that supposition true. If you call `finish` yourself, apply that batch's resets first, even if training fails.
+- **Training in one go.** `with_batch` applies each of its batch's resets once, in order, before training starts. Whether or not training fails, it finishes the batch and keeps that supposition true, and it fails just if training does. If each resident's row had its own weights before the call, then nobody trains on another's, and each has its own afterward. This is proved for a trainer that records its resets, and then either fails or doesn't.
 - **Any bytes.** Whatever is loaded is refused, or else is a table or a map that keeps the rules above from then on, though a forged one may name the wrong owners. Each owed reset names a different row and its owner. Saved bytes are refused if they're cut short, lengthened or changed in one byte, or loaded as the other form or for another step.
 - **Panics.** `peek`, `age`, `retire` and loading never panic.
 
@@ -129,6 +143,6 @@ These hold for any settings and any order of calls, for each call that returns. 
 - That a trainer which applies each batch's resets before finishing it always has weights that it may save.
 - That every run saves the same bytes, and that today's still load. tests/samples/ has one of each form.
 - Which `LoadError` a loader gives, that it doesn't reserve the memory that bad bytes ask for, and the sizes and times. Damage to several bytes is left to a 64-bit CRC.
-- `with_batch` is proved to finish its batch only for the closures that this package passes it. That it does so when training fails is tested.
+- That `with_batch` does the same for a trainer that changes its weights, and fails before or after that.
 
 The tests compare overlapping batches with a plain version that counts exactly, compare a batch with its sightings one at a time, and check the rules on a million rows. They also retire at random moments, restart beside a table that isn't restarted, and load a million rows in another process.

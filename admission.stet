@@ -456,12 +456,21 @@ pub fn Table.finish(edit self, take batch: Batch) {
   @batches.close(ticket)
 }
 
-// Looks up a batch, passes it to `train`, and finishes it even if `train` fails.
-pub fn Table.with_batch<E>(edit self, ids: [u64], train: fn(Batch) fails E) fails E uses Random {
+// Looks up a batch, passes each of its resets to `reset_row` in order, and then passes the batch to
+// `train`. It finishes the batch even if `train` fails. Both are given `weights`, since two
+// closures in one call can't capture a value that either of them changes.
+pub fn Table.with_batch<W: Any, E>(
+  edit self,
+  ids: [u64],
+  edit weights: W,
+  reset_row: fn(edit W, Reset),
+  train: fn(edit W, Batch) fails E,
+) fails E uses Random {
   claim @batches.list == old @batches.list
 
   batch = @look_up(ids)
-  train(batch) catch failure {
+  for reset in batch.resets { reset_row(edit weights, reset) }
+  train(edit weights, batch) catch failure {
     @finish(take batch)
     fail failure
   }

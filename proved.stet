@@ -1,7 +1,7 @@
 // States the harm that overlapping batches, failures, retiring and saving must never do, as a
 // trainer would see it. It uses only the public calls, so it doesn't depend on how a table marks
 // its rows.
-import ./admission { Batch, Freed, ServingMap, Table }
+import ./admission { Batch, Freed, Reset, ServingMap, Table }
 
 // Holds one batch open while an earlier and a later one finish, anyone is retired and the table
 // ages, and then looks up another. The table may be in any state, with any other batches open.
@@ -53,21 +53,78 @@ pub fn weights_fit_after_looking_ahead(
   items.look_up(ids)
 }
 
+// Whose weights each row has, once these resets are applied.
+spec fn after_resets(trained_for: [u64?], resets: [Reset]) -> [u64?] {
+  claim result.size == trained_for.size
+  claim every row, id in result {
+    if resets.any(reset => reset.row == row) {
+      any reset in resets { reset.row == row and reset.id == id }
+    } else {
+      id == trained_for[row]
+    }
+  }
+
+  last = resets.last() else return trained_for
+  earlier = after_resets(trained_for, resets[..resets.size - 1])
+  if last.row < earlier.size { earlier.with_item_at(last.row, last.id) } else { earlier }
+}
+
+// Whether each resident's row has its own weights, with no reset left to apply.
+spec fn has_owners_weights(items: Table, trained_for: [u64?]) -> Bool {
+  trained_for.size == items.settings.private_rows
+    and every row, id in trained_for { items.owner(row) is none or items.owner(row) == id }
+}
+
+fn record_reset(edit applied: List<Reset>, reset: Reset) { applied.push(reset) }
+
+// The resets that had been applied when training started, and the batch that it was given.
+pub data TrainingStart { applied: List<Reset>, resets: List<Reset>, rows: List<u32> }
+
+pub fn training_starts_on_the_right_weights(
+  edit items: Table,
+  trained_for: [u64?],
+  ids: [u64],
+) -> TrainingStart? {
+  claim result is some(start) and start.applied == start.resets
+  claim if has_owners_weights(old items, trained_for) and result is some(start) {
+    weights = after_resets(trained_for, start.applied)
+    every at, id in ids {
+      start.rows[at] >= weights.size or weights[start.rows[at]] == id
+    }
+  }
+
+  var applied = List<Reset>(), seen: TrainingStart? = none
+  items.with_batch(ids, edit applied, record_reset, (so_far, batch) => {
+    seen = TrainingStart { applied: so_far, resets: batch.resets, rows: batch.rows }
+  })
+
+  seen
+}
+
 pub data Diverged {}
 
-// The weights may be saved, served and archived afterward, even if training fails at once.
+// The weights may be trained on, saved, served and archived afterward, even if training fails.
 pub fn weights_fit_however_training_ends(
   edit items: Table,
-  edit trained_for: List<u64?>,
+  trained_for: [u64?],
+  edit applied: List<Reset>,
   ids: [u64],
   diverges: Bool,
 ) {
-  claim if (old items).fits_weights(old trained_for) { items.fits_weights(trained_for) }
+  require applied.is_empty()
+
+  claim if (old items).fits_weights(trained_for) {
+    items.fits_weights(after_resets(trained_for, applied))
+  }
+
+  claim if has_owners_weights(old items, trained_for) {
+    has_owners_weights(items, after_resets(trained_for, applied))
+  }
+
   claim fails == diverges
 
-  items.with_batch(ids, batch => {
+  items.with_batch(ids, edit applied, record_reset, (_, _) => {
     if diverges { fail Diverged {} }
-    for reset in batch.resets { trained_for[reset.row] = reset.id }
   })
 }
 

@@ -58,12 +58,13 @@ fn serve(peek: fn([u64]) -> List<u32>) {
 fn train(edit items: Table, seed: u64) -> u64 {
   var rng = random.new(seed), sum: u64 = 0
   for _ in 0..batch_count {
-    items.with_batch(draw_batch(edit rng), batch => {
-      sum = checksum(sum, batch.rows)
-      for reset in batch.resets {
-        sum = checksum(crc.crc64(sum, reset.id.le_bytes()), [reset.row])
-      }
-    })
+    batch = items.look_up(draw_batch(edit rng))
+    sum = checksum(sum, batch.rows)
+    for reset in batch.resets {
+      sum = checksum(crc.crc64(sum, reset.id.le_bytes()), [reset.row])
+    }
+
+    items.finish(take batch)
   }
 
   sum

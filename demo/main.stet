@@ -1,6 +1,6 @@
 // A tiny recommender, which learns each item's click rate. It has only two private rows, and its
 // customers' tastes change over three days.
-import admission { Batch, Settings, Table }
+import admission { Batch, Reset, Settings, Table }
 
 const initial_weight = 0.5
 const learning_rate = 0.2
@@ -15,13 +15,13 @@ fn impressions(item: u64, shown: Size, clicked: Size) -> List<Impression> {
   List.filled_by(shown, n => Impression { item, was_clicked: n < clicked })
 }
 
-fn train(edit weights: [F64], batch: Batch, day: [Impression]) {
-  // Resets come first, or a newcomer would start from the last owner's weights.
-  for reset in batch.resets {
-    weights[reset.row] = initial_weight
-    Console.print("  item {reset.id} gets row {reset.row}")
-  }
+// Without this, a newcomer would start from the last owner's weights.
+fn reset_row(edit weights: [F64], reset: Reset) {
+  weights[reset.row] = initial_weight
+  Console.print("  item {reset.id} gets row {reset.row}")
+}
 
+fn train(edit weights: [F64], batch: Batch, day: [Impression]) {
   for at, row in batch.rows {
     target = if day[at].was_clicked { 1.0 } else { 0.0 }
     weights[row] += learning_rate * (target - weights[row])
@@ -39,7 +39,13 @@ fn main() {
 
   for at, day in days {
     Console.print("Day {at + 1}")
-    items.with_batch(day.map(seen => seen.item), batch => train(edit weights, batch, day))
+    ids = day.map(seen => seen.item)
+    items.with_batch(
+      ids,
+      edit weights,
+      reset_row,
+      (edit rates, batch) => train(edit rates, batch, day),
+    )
   }
 
   Console.print("Click rates")

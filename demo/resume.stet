@@ -14,12 +14,9 @@ const tuesday = [sun_hat, sun_hat, sun_hat, sun_hat]
 // The step is saved with the weights, so that a table from another moment is refused.
 data Model is Json { step: u64, weights: List<F64> }
 
-fn Model.reset(edit self, resets: [Reset]) {
-  for reset in resets { @weights[reset.row] = 0.0 }
-}
+fn Model.reset_row(edit self, reset: Reset) { @weights[reset.row] = 0.0 }
 
 fn Model.train(edit self, batch: Batch) {
-  @reset(batch.resets)
   for row in batch.rows { @weights[row] += 1.0 }
   @step += 1
 }
@@ -36,11 +33,12 @@ fn load_model(folder: Path) -> Model { json.decode<Model>(io.read("{folder}/mode
 fn start_training(folder: Path) {
   var items = Table(Settings(private_rows: 2, shared_rows: 2))
   var model = Model { step: 0, weights: List.filled(items.row_count(), 0.0) }
-  items.with_batch(monday, batch => model.train(batch))
+  items.with_batch(monday, edit model, Model.reset_row, Model.train)
 
   // Looking ahead gives the boots' row to the sun hat, but it still has the boots' weight.
   ahead = items.look_up(tuesday)
   save(folder, model, items) catch failure { Log.line("couldn't save: {failure}") }
+  for reset in ahead.resets { model.reset_row(reset) }
   model.train(ahead)  // This is lost, since the job stops before it saves again.
   items.finish(take ahead)
 }
@@ -51,12 +49,12 @@ fn resume_training(folder: Path) {
   var (items, owed) = Table.restore(saved, model.step)
 
   // Apply these before you train or save again. No later batch will report them.
-  model.reset(owed)
   for reset in owed {
+    model.reset_row(reset)
     Console.print("Resuming resets row {reset.row} for item {reset.id}")
   }
 
-  items.with_batch(tuesday, batch => model.train(batch))
+  items.with_batch(tuesday, edit model, Model.reset_row, Model.train)
   save(folder, model, items)
 }
 

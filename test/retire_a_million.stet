@@ -13,7 +13,7 @@ fn ensure(holds: Bool, rule: Str) {
 fn check(job: Literal, retire: fn(edit Table, [u64]) -> List<Freed>) {
   ids = List.filled_by(private_rows, id => u64(id))
   var items = Table(Settings { ..Settings(private_rows, 4), aging_period: none })
-  items.with_batch(ids.flat_map(id => [id, id, id]), _ => {})
+  items.finish(items.look_up(ids.flat_map(id => [id, id, id])))
 
   start = Clock.monotonic()
   freed = retire(edit items, ids)

@@ -48,7 +48,7 @@ test "retiring a list is the same as retiring each identifier in it once, by its
   var together = Table(traffic.crowded_settings(edit rng))
   for step in traffic.steps(edit rng, id_count) {
     :look_up(ids) = step else continue
-    together.with_batch(ids, _ => {})
+    together.finish(together.look_up(ids))
 
     var apart = copy together
     listed = List.filled_by(rng.below(12), _ => u64(rng.below(id_count)))

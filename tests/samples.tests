@@ -26,10 +26,10 @@ fn save_samples() -> (List<u8>, List<u8>) {
     + sightings([1, 2, 3], 4)
     + sightings([0, 4, 5, 6], 64)
     + sightings([7, 8], 4)
-  items.with_batch(residents + sightings([9], 4), _ => {})
+  items.finish(items.look_up(residents + sightings([9], 4)))
   for _ in 0..3 { items.age() }
   crowd = sightings(List.filled_by(12, n => u64(100 + n)), 3)
-  items.with_batch(sightings([u64.max_value()], 70_000) + crowd, _ => {})
+  items.finish(items.look_up(sightings([u64.max_value()], 70_000) + crowd))
 
   first = items.look_up(sightings([20], 20))
   second = items.look_up(sightings([21], 20))

@@ -13,7 +13,7 @@ data Model {
   applied: List<Reset> = [],
 }
 
-fn Model.reset(edit self, reset: Reset) {
+fn Model.reset_row(edit self, reset: Reset) {
   @weights[reset.row] = []
   @applied.push(reset)
 }
@@ -23,10 +23,17 @@ fn Model.train(edit self, ids: [u64], batch: Batch) {
 }
 
 fn Model.run(edit self, edit items: Table, ids: [u64]) {
-  items.with_batch(ids, batch => {
-    for reset in batch.resets { @reset(reset) }
-    @train(ids, batch)
+  items.with_batch(ids, edit self, Model.reset_row, (edit model, batch) => model.train(ids, batch))
+}
+
+// Runs a batch. For each time that it trains, returns the resets applied by then, and the rows.
+fn Model.watch(edit self, edit items: Table, ids: [u64]) -> List<(List<Reset>, List<u32>)> {
+  var calls = List<(List<Reset>, List<u32>)>()
+  items.with_batch(ids, edit self, Model.reset_row, (model, batch) => {
+    calls.push((model.applied, batch.rows))
   })
+
+  calls
 }
 
 fn Model.expect_own(self, settings: Settings, ids: [u64], rows: [u32]) {
@@ -43,7 +50,9 @@ fn start(private_rows: Int) -> (Table, Model) {
 test "a row is reset for its new owner, even if training fails before it does anything" {
   var (items, model) = start(1)
   model.run(edit items, [1, 1, 1])
-  expect items.with_batch([2, 2, 2, 2], _ => { fail Diverged {} }) fails Diverged {}
+  expect items.with_batch([2, 2, 2, 2], edit model, Model.reset_row, (_, _) => {
+    fail Diverged {}
+  }) fails Diverged {}
 
   resets = [Reset { row: 0, id: 1 }, Reset { row: 0, id: 2 }]
   expect ServingMap.load(items.save_serving_map(10), 10).peek([2]) == [0]
@@ -56,6 +65,20 @@ test "a row is reset for its new owner, even if training fails before it does an
   expect items.retire([2]) == [Freed { row: 0, id: 2 }]
 }
 
+test "each reset is applied once, in order, before training starts" {
+  var (items, model) = start(2)
+  ids: List<u64> = [7, 7, 7, 8, 8, 8, 9]
+  resets = [Reset { row: 0, id: 7 }, Reset { row: 1, id: 8 }]
+  expect model.watch(edit items, ids) == [(resets, [0, 0, 0, 1, 1, 1, items.shared_row(9)])]
+  expect model.applied == resets
+}
+
+test "an empty batch applies no reset, and still trains" {
+  var (items, model) = start(2)
+  expect model.watch(edit items, []) == [([], [])]
+  expect model.applied == []
+}
+
 test "wherever training fails, nobody trains on, is served or archives another's weights" (
   seed: u64,
 ) {
@@ -66,15 +89,10 @@ test "wherever training fails, nobody trains on, is served or archives another's
   for step in traffic.steps(edit rng, id_count) {
     match step {
       :look_up(ids) => {
-        items.with_batch(ids, batch => {
-          for reset in batch.resets {
-            if rng.chance(0.2) { fail Diverged {} }
-            model.reset(reset)
-          }
-
-          model.expect_own(settings, ids, batch.rows)
+        items.with_batch(ids, edit model, Model.reset_row, (edit trained, batch) => {
+          trained.expect_own(settings, ids, batch.rows)
           if rng.chance(0.3) { fail Diverged {} }
-          model.train(ids, batch)
+          trained.train(ids, batch)
           if rng.chance(0.3) { fail Diverged {} }
         }) catch Diverged(_) {}
       }

@@ -23,13 +23,21 @@ test "a table refuses another's batch, even if the two have had the same calls" 
   expect runtime.last_stop() is some(stop) and stop.message.contains("the table that it came from")
 }
 
+// Runs a whole batch, and returns its resets.
+fn run(edit items: Table, ids: [u64]) -> List<Reset> {
+  batch = items.look_up(ids)
+  resets = batch.resets
+  items.finish(take batch)
+  resets
+}
+
 test "finishing a batch on a copy of its table releases its rows only there" {
   var items = Table(Settings(1, 1))
   batch = items.look_up([1, 1, 1])
   var snapshot = copy items
   snapshot.finish(take batch)
-  snapshot.with_batch([2, 2, 2, 2], next => { expect next.resets == [Reset { row: 0, id: 2 }] })
-  items.with_batch([2, 2, 2, 2], next => { expect next.resets == [] })
+  expect run(edit snapshot, [2, 2, 2, 2]) == [Reset { row: 0, id: 2 }]
+  expect run(edit items, [2, 2, 2, 2]) == []
 }
 
 test "a copy that's made while a batch is open goes on reclaiming the other rows" {
@@ -37,6 +45,6 @@ test "a copy that's made while a batch is open goes on reclaiming the other rows
   batch = items.look_up([1, 1, 1])
   var snapshot = copy items
   items.finish(take batch)
-  snapshot.with_batch([2, 2, 2], next => { expect next.resets == [Reset { row: 1, id: 2 }] })
-  snapshot.with_batch([3, 3, 3, 3], next => { expect next.resets == [Reset { row: 1, id: 3 }] })
+  expect run(edit snapshot, [2, 2, 2]) == [Reset { row: 1, id: 2 }]
+  expect run(edit snapshot, [3, 3, 3, 3]) == [Reset { row: 1, id: 3 }]
 }
