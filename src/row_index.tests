@@ -52,6 +52,30 @@ test "nearly every guess in a full index is right" {
   expect hashes[3000..].count(hash => index.guess(hash).is_possible) < 30
 }
 
+type PartCount = Int where 1 <= it <= 100
+
+// A wrong guess means a search, and searches are long only where many entries have overflowed.
+test "guesses are as good when all the identifiers have one shared row" (
+  seed: u64,
+  part_count: PartCount,
+  first_id: u32,
+) {
+  part = Hash(first_id, seed).pick(part_count)
+  var hashes = List<Hash>(), id = u64(first_id)
+  while hashes.size < 6000 {
+    if Hash(id, seed).pick(part_count) == part { hashes.push(Hash(id, seed)) }
+    id += 1
+  }
+
+  var index = RowIndex(3000)
+  rows = List.filled_by(3000, row => u32(row))
+  for row in rows { index.insert(hashes[row], row) }
+
+  // On average, any 3,000 hashes give about 5 wrong guesses and 12 needless searches.
+  expect rows.count(row => index.guess(hashes[row]).row != row) < 50
+  expect hashes[3000..].count(hash => index.guess(hash).is_possible) < 100
+}
+
 test "an index is built from owners, unless one has two rows" {
   index = RowIndex.of([7, none, 0, none], 5) else panic("the owners are distinct")
   expect [7, 0, 8].map(id => index.find(Hash(u64(id), 5), _ => true)) == [0, 2, none]
