@@ -17,6 +17,7 @@
 11. Retiring returns exactly the rows that it freed, each once.
 12. Retiring changes no other resident's row or count.
 13. However training fails in `with_batch`, nobody trains on, is served or archives another identifier's private weights.
+14. The same settings and calls give the same rows, resets, freed rows and saved bytes, in every run and as earlier versions did.
 
 ## Other rules that a user would notice
 - A row is in use until every batch that was given it is finished. Several batches may be open at once.
@@ -35,11 +36,12 @@
 - A table knows its batches by a random 63-bit token in each. Finishing another table's batch panics, and releases nothing.
 - A copy of a table has the batches that were open when it was made. Such a batch can be finished on either, and on the other it holds its rows and owes its resets for good, so copy a table between batches if both will go on training.
 - Automatic aging comes at the end of the lookup that completes a period, and only once, however large the batch is. Any aging starts a new period.
-- The same settings and calls always give the same rows, and with the same step, the same saved bytes. Saving changes nothing in the table.
+- Saving changes nothing in the table.
 - A reset is owed from its batch's lookup until that batch is finished, whether or not the caller has applied it.
 - Restoring a checkpoint returns the resets that were owed at the save, oldest batch first and each in its own order. The restored table has no batch open and owes nothing, and treats the original's batches as another table's.
 - A serving map answers as the table did at the save, except that an identifier whose reset was owed gets its shared row, and its private row has no owner. It holds no counts and no probation.
 - Loading refuses the other form, an unknown version, damage and another step, in that order. Bytes that name neither form count as damaged, and so do forged ones that would break a rule.
 - A checkpoint counts as forged if a resident's count, or the sightings since the last aging, are above 2^55. No real table gets there, and a later lookup could overflow.
-- Loading needn't be quick for bytes whose identifiers were chosen to collide under the seed. They load if they keep every rule, but in quadratic time: 8 s for 200,000.
+- No call needs to be quick for identifiers that were built to collide under the seed. Bytes that hold them still load, if they keep every rule.
+- For a million items that were split off by their shared row, admitting, restoring, loading a map, peeking and retiring each take about a second at most.
 - With a million private rows, default settings and no batch open, a checkpoint takes at most 40 MB and a serving map at most 13 MB. Saving or loading takes about a second at most.

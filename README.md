@@ -102,12 +102,14 @@ Loading fails with a `LoadError`:
 | `unknown_version(version)` | They're in a format that this version doesn't know. |
 | `wrong_step(step)` | They were saved at this other step. |
 
-Both forms hold the seed and the residents' identifiers in the clear. Their checksum only catches accidents, so a forgery that keeps the rules will load. Loading has one known limit: it takes quadratic time if the identifiers were chosen to collide, which is 8 s for 200,000 and minutes for a million.
+Both forms hold the seed and the residents' identifiers in the clear. Their checksum only catches accidents, so a forgery that keeps the rules will load.
 
 ## Speed
 With the defaults, a table takes about 62 bytes for each private row, and up to 4 for each identifier and each reset in an open batch. bench/main.stet sends 300 million sightings of four billion items to a million rows, in batches of 4,096. On one core of a shared Xeon looking up and finishing took 25 to 40 ns an identifier, and up to 20 ms for a batch that aged the table. Build it as you would the demo.
 
 With a million residents, bench/saving.stet's checkpoint takes 29 MB and its serving map 9 MB. Saving or loading either took about 0.1 s or less, and the map's `peek` is as fast as the table's. Retiring them all took about 0.1 s in one call, and under 0.2 s in a call each, in test/retire_a_million.stet.
+
+Items that were split among trainers by their shared row are as fast as any others, and test/split_items.stet admits a million in about 0.5 s. But identifiers that were built to collide under your seed can slow any call, in a table or a map. Admitting, loading or retiring them takes quadratic time, which is seconds for 200,000 and minutes for a million.
 
 ## What's proved
 These hold for any settings and any order of calls, for each call that returns. `stet doc admission.stet --list-claims` prints the claims.
@@ -138,7 +140,7 @@ These hold for any settings and any order of calls, for each call that returns. 
 - That a new resident's count includes the rest of the batch that admitted it.
 - That a stronger newcomer does displace a resident, which one it displaces, and which free row is given out.
 - That listing an identifier twice saves the same bytes as listing it once, and how long retiring takes.
-- That identifiers are spread evenly over the shared rows, and that the hash stays the same.
+- That identifiers are spread evenly over the shared rows, that those with one shared row are as fast as any others, and that the hash stays the same.
 - That a restored table goes on to give the same answers as the original. Its index from identifiers to rows is rebuilt, and it isn't proved that the index's layout never affects an admission.
 - That a trainer which applies each batch's resets before finishing it always has weights that it may save.
 - That every run saves the same bytes, and that today's still load. tests/samples/ has one of each form.

@@ -1,5 +1,5 @@
-// An identifier is hashed once. The high bits choose its buckets and its shared row, and the low
-// bits are its fingerprint.
+// An identifier is hashed once. The high bits choose its shared row and its bucket in probation,
+// the low bits are its fingerprint, and all of them choose its bucket in the index.
 
 pub type Hash { bits: u64 }
 
@@ -17,6 +17,15 @@ pub fn Hash.pick(self, choices: Size) -> Size {
   claim result < choices
 
   Size(@bits.mul_high(u64(choices)))
+}
+
+// Picks evenly even among hashes that `pick` has put together, such as those with one shared row.
+// Their high bits are alike, and multiplying carries the others up.
+pub fn Hash.pick_afresh(self, choices: Size) -> Size {
+  require choices > 0
+  claim result < choices
+
+  Hash { bits: @bits *% 0x9e37_79b9_7f4a_7c15 }.pick(choices)
 }
 
 // A fingerprint is never 0, so that 0 can mark a vacant slot.

@@ -12,3 +12,14 @@ test "evenly spaced identifiers are spread over all choices" {
   for n in 0..8000 { loads[Hash(u64(n) * stride, 0).pick(16)] += 1 }
   expect loads.all(load => 400 < load < 600)
 }
+
+test "hashes with one shared row are spread afresh, however many shared rows there are" {
+  alike_bits = each(1..=31)
+  part = each(0, u64.max_value()) <<% (64 - alike_bits)
+  var loads = [0; 16]
+  for n in 0..8000 {
+    loads[Hash { bits: part | (Hash(u64(n), 0).bits >> alike_bits) }.pick_afresh(16)] += 1
+  }
+
+  expect loads.all(load => 400 < load < 600)
+}

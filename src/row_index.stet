@@ -63,7 +63,7 @@ spec fn went_past(entry: Entry?, at: Int, size: Size) -> Bool {
   require size > 0
 
   stored = entry else return false
-  home = stored.hash.pick(size)
+  home = stored.hash.pick_afresh(size)
   distance(home, at, size) < distance(home, stored.bucket, size)
 }
 
@@ -264,7 +264,9 @@ pub fn RowIndex.remove(edit self, hash: Hash, row: u32) {
   panic("every resident is in the index")
 }
 
-fn RowIndex.home(self, hash: Hash) -> Size { hash.pick(@buckets.size) }
+// A caller may have chosen its identifiers by their shared row, and `pick` would crowd those into
+// a few buckets.
+fn RowIndex.home(self, hash: Hash) -> Size { hash.pick_afresh(@buckets.size) }
 
 fn next_bucket(at: Size, size: Size) -> Size {
   if at + 1 < size { at + 1 } else { 0 }
