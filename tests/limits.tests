@@ -1,0 +1,38 @@
+// The traffic that README.md warns of, and what it advises.
+import admission { Settings, Table }
+
+// Runs the log in batches of 256, and returns how many resets it gave.
+fn run_epoch(edit items: Table, log: [u64]) -> Int {
+  var resets = 0
+  for ids in log.chunks(256) {
+    batch = items.look_up(ids)
+    resets += batch.resets.size
+    items.finish(take batch)
+  }
+
+  resets
+}
+
+// Returns one trainer's items, out of 40,000 that are split four ways under this seed.
+fn first_part(seed: u64) -> List<u64> {
+  splitter = Table(Settings { ..Settings(1, 4), seed })
+  List.filled_by(40_000, id => u64(id)).filter(id => splitter.shared_row(id) == 1)
+}
+
+fn shared_rows_reached(ids: [u64]) -> Int { Set.of(Table(Settings(1000, 1000)).peek(ids)).size }
+
+// Returns how many have a row after three sightings each. Probation has 4,000 slots.
+fn admitted_on_time(ids: [u64]) -> Int {
+  var items = Table(Settings { ..Settings(ids.size, 1000), probation_slots: 4000 })
+  run_epoch(edit items, ids + ids + ids)
+}
+
+test "a four-way split reaches a quarter of the shared rows, unless it has another seed" {
+  expect shared_rows_reached(first_part(seed: 0)) == 250
+  expect shared_rows_reached(first_part(seed: 1)) == 1000
+}
+
+test "a four-way split is crowded into a quarter of probation, unless it has another seed" {
+  expect admitted_on_time(first_part(seed: 0)[..2000]) == 178
+  expect admitted_on_time(first_part(seed: 1)[..2000]) == 1947
+}
