@@ -18,6 +18,7 @@
 12. Retiring changes no other resident's row or count.
 13. However training fails in `with_batch`, nobody trains on, is served or archives another identifier's private weights.
 14. The same settings and calls give the same rows, resets, freed rows and saved bytes, in every run and as earlier versions did.
+15. After a restore whose owed resets are applied, a row that retiring returns never has another identifier's weights.
 
 ## Other rules that a user would notice
 - A row is in use until every batch that was given it is finished. Several batches may be open at once.

@@ -81,8 +81,10 @@ saved = items.save_checkpoint(step)
 
 // In a later process, with the weights of that step:
 var (items, owed) = Table.restore(saved, step)
-for reset in owed { weights[reset.row] = 0.0 }  // Do this before you train or save again.
+for reset in owed { weights[reset.row] = 0.0 }  // Do this first.
 ```
+
+**Apply the owed resets before any other use of the table or its weights,** such as a lookup, training, peeking, retiring, archiving or saving. Until then those rows may hold their last owners' weights, and the restored table doesn't know it. Retiring after a restore is safe only once they're applied.
 
 demo/resume.stet saves to files, resumes and serves: `stet build demo/resume.stet -o tmp/resume && tmp/resume`.
 
@@ -129,7 +131,8 @@ These hold for any settings and any order of calls, for each call that returns. 
 - **Retiring.** It frees just the listed residents' rows that aren't in use, and returns exactly those, each once, with its former owner and in the order of the list. Every listed identifier's count goes to 0, and so does any count in probation that's shared with one. No other owner or count changes, and nor do the next challenge, the time until aging or the open batches.
 - **Checkpoints.** A checkpoint restores with the same settings, owners, counts, probation, order of free rows, next challenge and time until aging, and with no batch open. The owed resets are just the open batches' resets, in order. This holds unless a count has passed 2^55, which would take decades.
 - **Serving maps.** A map loads with the table's array size, shared rows and owners, except that a row whose reset is owed has no owner. Its `peek` returns the row that each identifier owns there, or else its shared row.
-- **Saved weights.** Suppose that each resident's row has its own weights or is owed a reset. Then a map that's saved now serves nobody another's private weights, a checkpoint restores each resident with its own weights or an owed reset, and a row that `retire` returns has its former owner's weights. `look_up` and `retire` keep that supposition true. If you call `finish` yourself, apply that batch's resets first, even if training fails.
+- **Saved weights.** Suppose that each resident's row has its own weights, or that an open batch has its reset. Then a map that's saved now serves nobody another's private weights, a checkpoint restores each resident with its own weights or an owed reset, and a row that `retire` returns has its former owner's weights. `look_up` and `retire` keep that supposition true. If you call `finish` yourself, apply that batch's resets first, even if training fails.
+- **Resuming.** The table that such a checkpoint restores has no open batch, so you can rely on the supposition only once you've applied the owed resets. Each resident's row then has its own weights, and a row that `retire` returns has its former owner's.
 - **Training in one go.** `with_batch` applies each of its batch's resets once, in order, before training starts. Whether or not training fails, it finishes the batch and keeps that supposition true, and it fails just if training does. If each resident's row had its own weights before the call, then nobody trains on another's, and each has its own afterward. This is proved for a trainer that records its resets, and then either fails or doesn't.
 - **Any bytes.** Whatever is loaded is refused, or else is a table or a map that keeps the rules above from then on, though a forged one may name the wrong owners. Each owed reset names a different row and its owner. Saved bytes are refused if they're cut short, lengthened or changed in one byte, or loaded as the other form or for another step.
 - **Panics.** `peek`, `age`, `retire` and loading never panic.

@@ -171,3 +171,31 @@ pub proof fn nobody_resumes_on_anothers_weights(items: Table, trained_for: [u64?
 
   admission.a_checkpoint_restores(items, step)
 }
+
+// Once the owed resets are applied, each resident's row has its own weights.
+pub proof fn owed_resets_are_enough(items: Table, trained_for: [u64?], step: u64) {
+  require items.fits_weights(trained_for), items.has_real_counts()
+
+  claim if Table.restore(items.save_checkpoint(step), step) returns (restored, owed) {
+    has_owners_weights(restored, after_resets(trained_for, owed))
+  }
+
+  admission.a_checkpoint_restores(items, step)
+}
+
+// Returns the owed resets, and the rows that the restored table then gives up for archiving.
+pub fn retiring_after_a_restore_returns_the_owners_weights(
+  items: Table,
+  trained_for: [u64?],
+  step: u64,
+  ids: [u64],
+) -> (List<Reset>, List<Freed>) {
+  proved require items.fits_weights(trained_for) and items.has_real_counts()
+  claim succeeds
+    and every freed in result.1 { after_resets(trained_for, result.0)[freed.row] == freed.id }
+
+  proof admission.a_checkpoint_restores(items, step)
+  proof owed_resets_are_enough(items, trained_for, step)
+  var (restored, owed) = Table.restore(items.save_checkpoint(step), step)
+  (owed, restored.retire(ids))
+}

@@ -29,8 +29,8 @@ pub fn Table.save_checkpoint(self, step: u64) -> List<u8> {
 }
 
 // Loads the checkpoint for the weights of `step`. Returns the table, as if its open batches had
-// been finished, and those batches' resets. Apply them at once, since nothing will report them
-// again.
+// been finished, and those batches' resets. Apply them before any other use of the table or its
+// weights, since nothing will report them again.
 pub fn Table.restore(saved: [u8], step: u64) -> (Table, List<Reset>) fails LoadError {
   // Whatever the bytes are, the table also meets all the claims on its type.
   claim if succeeds {

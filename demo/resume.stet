@@ -48,7 +48,7 @@ fn resume_training(folder: Path) {
   saved = io.read("{folder}/items-{model.step}.checkpoint")
   var (items, owed) = Table.restore(saved, model.step)
 
-  // Apply these before you train or save again. No later batch will report them.
+  // Apply these before any other use of the table or the weights. Nothing reports them again.
   for reset in owed {
     model.reset_row(reset)
     Console.print("Resuming resets row {reset.row} for item {reset.id}")

@@ -79,6 +79,19 @@ test "an empty batch applies no reset, and still trains" {
   expect model.applied == []
 }
 
+test "once the owed resets are applied, retiring returns a row with fresh weights" {
+  var (items, model) = start(1)
+  model.run(edit items, [1, 1, 1])
+  ahead = items.look_up([2, 2, 2, 2])
+  saved = items.save_checkpoint(10)
+  items.finish(take ahead)
+
+  var (restored, owed) = Table.restore(saved, 10)
+  expect owed == [Reset { row: 0, id: 2 }] and model.weights[0] == [1, 1, 1]
+  for reset in owed { model.reset_row(reset) }
+  expect restored.retire([2]) == [Freed { row: 0, id: 2 }] and model.weights[0] == []
+}
+
 test "wherever training fails, nobody trains on, is served or archives another's weights" (
   seed: u64,
 ) {
