@@ -107,6 +107,12 @@ Loading fails with a `LoadError`:
 Both forms hold the seed and the residents' identifiers in the clear. Their checksum only catches accidents, so a forgery that keeps the rules will load.
 
 ## Limits
+**A caught panic leaves its job's batch open for good,** since a shared table can't tell a lost batch from a slow one. That batch's rows are never freed, and maps serve the items that it admitted from their shared rows. Every checkpoint owes its resets too, so resuming would wipe all that those items have learned since. To recover, do this before any more lookups:
+1. Finish the other batches.
+2. Save a checkpoint.
+3. Restore it, and put that table in the old one's place.
+4. Apply the owed resets.
+
 **Split items among trainers under a seed that none of their tables has.** If you split them four ways by `shared_row` in a small table with the same seed, each trainer's items reach just a quarter of its shared rows, such as 250 of 1,000. They also reach just a quarter of its probation, so it's crowded four times as soon, and until then newcomers share a count about four times as often. With 4,000 slots, three passes over 2,000 such items admitted 178, and 1,947 if they were split under another seed. More parts make both limits worse. They can't be lifted, since saved weights and checkpoints depend on where each item falls.
 
 ## Speed
