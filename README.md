@@ -55,7 +55,7 @@ To change a default, write `Settings { ..Settings(1_000_000, 1000), admit_count:
 |-|-|-|
 | `admit_count` | 3 | The count at which a newcomer takes a free row, or challenges residents if there's none. |
 | `probation_slots` | 4 for each private row | How many newcomers can be counted at once. |
-| `aging_period` | 32 for each private row | The sightings between agings. With `none`, you call `age()`. |
+| `aging_period` | 32 for each private row | The sightings between agings. With `none`, you call `age()`. If your log is sorted by item, see Limits. |
 | `seed` | 0 | Decides which identifiers share a row or a fingerprint. Keep it secret if outsiders choose your identifiers. |
 
 A resident's count is exact from its admission on, but a newcomer's is an estimate. It stops at 65,535, it loses sightings when probation is crowded, and a sighting has up to a 1 in 8,000 chance of matching another newcomer's fingerprint.
@@ -107,6 +107,8 @@ Loading fails with a `LoadError`:
 Both forms hold the seed and the residents' identifiers in the clear. Their checksum only catches accidents, so a forgery that keeps the rules will load.
 
 ## Limits
+**Aging frees idle rows even when there are rows to spare.** So a log that's sorted by item can lose every item's training in every epoch. With 1,000 private rows and the defaults, 1,000 sightings of each of 500 items in turn reset all 500 each time. Shuffle the log, or age at most once an epoch: set `aging_period` to at least an epoch's sightings, or set it to `none` and call `age()` between epochs.
+
 **A caught panic leaves its job's batch open for good,** since a shared table can't tell a lost batch from a slow one. That batch's rows are never freed, and maps serve the items that it admitted from their shared rows. Every checkpoint owes its resets too, so resuming would wipe all that those items have learned since. To recover, do this before any more lookups:
 1. Finish the other batches.
 2. Save a checkpoint.

@@ -1,5 +1,6 @@
 // The traffic that README.md warns of, and what it advises.
 import admission { Settings, Table }
+import random
 
 // Runs the log in batches of 256, and returns how many resets it gave.
 fn run_epoch(edit items: Table, log: [u64]) -> Int {
@@ -35,4 +36,29 @@ test "a four-way split reaches a quarter of the shared rows, unless it has anoth
 test "a four-way split is crowded into a quarter of probation, unless it has another seed" {
   expect admitted_on_time(first_part(seed: 0)[..2000]) == 178
   expect admitted_on_time(first_part(seed: 1)[..2000]) == 1947
+}
+
+// It has 1,000 sightings of each of 500 items.
+fn sorted_log() -> List<u64> { List.filled_by(500_000, at => u64(at / 1000)) }
+
+// Returns how many resets they give, and how many residents they leave.
+fn three_epochs(settings: Settings, log: [u64]) -> (Int, Int) {
+  var items = Table(settings), resets = 0
+  for _ in 0..3 { resets += run_epoch(edit items, log) }
+  (resets, items.resident_count())
+}
+
+test "a sorted log resets every item in every epoch, even with rows to spare" {
+  expect three_epochs(Settings(1000, 4), sorted_log()) == (1500, 316)
+}
+
+test "a sorted log keeps its rows if the table ages once an epoch" {
+  settings = Settings { ..Settings(1000, 4), aging_period: 500_000 }
+  expect three_epochs(settings, sorted_log()) == (500, 500)
+}
+
+test "a shuffled log keeps its rows" {
+  var log = sorted_log(), rng = random.new(1)
+  rng.shuffle(edit log)
+  expect three_epochs(Settings(1000, 4), log) == (500, 500)
 }
