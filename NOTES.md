@@ -1,7 +1,7 @@
 # Notes
 
 ## Open questions
-- **Should a retired resident whose row is in use lose it when its batches finish?** The ticket says that a retired resident loses its row, but rule 3 forbids freeing one that an unfinished batch uses, and the rule wins. So its count goes to 0, and it keeps the row, which isn't returned. The caller has to retire it again once those batches are finished. Freeing it later by itself would need `finish` and `restore` to return rows to archive, and a new checkpoint format.
+None.
 
 ## Rules that must always hold
 1. No two admitted identifiers ever share a private row.

@@ -71,7 +71,7 @@ for freed in items.retire(discontinued) {
 
 The rows come in the order of your list, and the last is given out first. Unknown and repeated identifiers are fine. It isn't a ban, so an item that comes back earns a row as any newcomer does. A newcomer that shares a retired item's count in probation loses it too.
 
-**A row that an open batch uses isn't freed or returned.** Its owner's count goes to 0, but it stays a resident, as `private_row(id)` shows. Retire it again as soon as that batch is finished, or else aging or a newcomer may take the row before you've archived it.
+**A row that an open batch uses isn't freed or returned.** Its owner's count goes to 0, but it stays a resident, as `private_row(id)` shows. Retire it again once its batches are finished, before the next lookup or aging, since either may take the row before you've archived it. If your batches overlap, an item that's in every one stays until you drop it from the traffic, or finish them all.
 
 ## Saving
 Weights are useless without the table that says whose each row is, so save both at the same moment. Batches may be open. You store the bytes, and `step` is your training step, which ties them to the weights.

@@ -518,7 +518,7 @@ pub fn Table.age(edit self) {
 // order of the list, so that their weights can be archived before another batch resets them.
 //
 // A row that an open batch uses keeps its owner, and isn't returned. Retire that identifier again
-// once the batch is finished.
+// once its batches are finished, before the next lookup or aging.
 pub fn Table.retire(edit self, ids: [u64]) -> List<Freed> {
   spec before = old self
 

@@ -337,6 +337,18 @@ test "a row can't be retired until every batch that uses it is finished" {
   expect items.retire([1]) == [Freed { row: 1, id: 1 }]
 }
 
+test "an item that's in every overlapping batch can't be retired until they're all finished" {
+  var items = new_table(1)
+  _ = items.see(1, 3)
+  first = items.look_up([1])
+  expect items.retire([1]) == []
+  second = items.look_up([1])
+  items.finish(take first)
+  expect items.retire([1]) == []
+  items.finish(take second)
+  expect items.retire([1]) == [Freed { row: 0, id: 1 }]
+}
+
 test "a bestseller that's retired while in use loses its count, and so soon loses its row" {
   var items = new_table(1)
   batch = items.look_up(List.filled(100_000, u64(1)))
