@@ -195,7 +195,6 @@ pub fn retiring_after_a_restore_returns_the_owners_weights(
     and every freed in result.1 { after_resets(trained_for, result.0)[freed.row] == freed.id }
 
   proof admission.a_checkpoint_restores(items, step)
-  proof owed_resets_are_enough(items, trained_for, step)
   var (restored, owed) = Table.restore(items.save_checkpoint(step), step)
   (owed, restored.retire(ids))
 }
