@@ -155,11 +155,11 @@ These hold for any settings and any order of calls, for each call that returns. 
 - That a stronger newcomer does displace a resident, which one it displaces, and which free row is given out.
 - That listing an identifier twice saves the same bytes as listing it once, and how long retiring takes.
 - That identifiers are spread evenly over the shared rows, that those with one shared row are as fast as any others, and that the hash stays the same.
-- All that's under Limits.
+- The examples and the remedies under Limits.
 - That a restored table goes on to give the same answers as the original. Its index from identifiers to rows is rebuilt, and it isn't proved that the index's layout never affects an admission.
 - That a trainer which applies each batch's resets before finishing it always has weights that it may save.
 - That every run saves the same bytes, and that today's still load. tests/samples/ has one of each form.
 - Which `LoadError` a loader gives, that it doesn't reserve the memory that bad bytes ask for, and the sizes and times. Damage to several bytes is left to a 64-bit CRC.
-- That `with_batch` does the same for a trainer that changes its weights, and fails before or after that.
+- That `with_batch` keeps its rules for a trainer that really changes its weights, and fails before or after doing so.
 
 The tests compare overlapping batches with a plain version that counts exactly, compare a batch with its sightings one at a time, and check the rules on a million rows. They also retire at random moments, restart beside a table that isn't restarted, and load a million rows in another process.
