@@ -87,6 +87,14 @@ test "a tie leaves the resident in place, and one more sighting displaces it" {
   expect items.peek([1, 2]) == [items.shared_row(1), 0]
 }
 
+test "a displaced resident starts again from 0" {
+  var items = new_table(1)
+  expect items.see(1, 5) == [Reset { row: 0, id: 1 }]
+  expect items.see(2, 6) == [Reset { row: 0, id: 2 }]
+  expect items.see(1, 6) == []
+  expect items.see(1, 1) == [Reset { row: 0, id: 1 }]
+}
+
 test "the weakest resident is the one that's displaced" {
   var items = new_table(3)
   _ = items.run([1, 1, 1, 1, 2, 2, 2, 3, 3, 3, 3])
@@ -193,6 +201,23 @@ test "the table ages itself in the batch that completes a period" {
   expect items.owner(0) is none
 }
 
+test "a large batch ages the table only once" {
+  var items = Table(Settings { ..Settings(1, 4), aging_period: 5 })
+  _ = items.see(1, 20)
+  expect items.see(2, 10) == []
+  expect items.see(2, 1) == [Reset { row: 0, id: 2 }]
+}
+
+test "aging by hand starts a new period" {
+  var items = Table(Settings { ..Settings(1, 4), aging_period: 5 })
+  _ = items.run([1, 1, 1])
+  items.age()
+  _ = items.run([2, 3, 4, 5])
+  expect items.owner(0) == 1
+  _ = items.run([6])
+  expect items.owner(0) is none
+}
+
 test "identifiers that take turns in an overfull probation bucket are all admitted in the end" {
   ids = List.filled_by(each(9, 10, 16, 18), id => u64(id))
   var items = Table(Settings { ..Settings(20, 4), probation_slots: 8, aging_period: none })
@@ -272,6 +297,16 @@ test "retired rows are returned once each in the list's order, and the last is g
   expect items.run([4, 4, 4, 5, 5, 5]).1 == [Reset { row: 0, id: 4 }, Reset { row: 2, id: 5 }]
 }
 
+test "a free row goes to the first newcomer to earn it, and not to the strongest" {
+  var items = new_table(1)
+  _ = items.see(1, 1000)
+  _ = items.see(2, 999)
+  _ = items.retire([1])
+  expect items.see(9, 1) == []
+  expect items.see(3, 3) == [Reset { row: 0, id: 3 }]
+  expect items.see(2, 1) == [Reset { row: 0, id: 2 }]
+}
+
 test "a retired newcomer starts again from 0, and another keeps its count" {
   var items = new_table(2)
   _ = items.run([5, 5, 6, 6])
@@ -335,6 +370,15 @@ test "a row can't be retired until every batch that uses it is finished" {
   items.finish(take second)
   expect items.private_row(1) == 1
   expect items.retire([1]) == [Freed { row: 1, id: 1 }]
+}
+
+test "a batch that was given a shared row doesn't hold the private one" {
+  var items = new_table(1)
+  earlier = items.look_up([1, 1])
+  expect earlier.rows == [items.shared_row(1), items.shared_row(1)]
+  expect items.run([1]) == ([0], [Reset { row: 0, id: 1 }])
+  expect items.retire([1]) == [Freed { row: 0, id: 1 }]
+  items.finish(take earlier)
 }
 
 test "an item that's in every overlapping batch can't be retired until they're all finished" {

@@ -23,6 +23,16 @@ test "a checkpoint keeps a resident's count, even beyond a probation counter's l
   expect items.see(2, 1) == [Reset { row: 0, id: 2 }]
 }
 
+test "a checkpoint keeps the highest admit count and identifier, and the most shared rows" {
+  id = u64.max_value()
+  var items = Table(Settings { ..Settings(1, 1 << 31), admit_count: 65_535, aging_period: none })
+  expect items.row_count() == 2_147_483_649
+  expect items.run(List.filled(65_534, id)) == (List.filled(65_534, items.shared_row(id)), [])
+  var (restored, owed) = items.restored()
+  expect owed == []
+  expect restored.run([id]) == ([0], [Reset { row: 0, id }])
+}
+
 test "a checkpoint keeps the time of the next aging" {
   var items = Table(Settings { ..Settings(4, 4), aging_period: 5 })
   _ = items.run([1, 1, 1, 2, 3])
@@ -214,6 +224,16 @@ test "an identifier is served from its shared row while its reset is owed" {
   expect map.peek([1, 2, 9]) == [0, new_table(2).shared_row(2), new_table(2).shared_row(9)]
   expect map.owner(0) == 1 and [-1, 1, 2, 6].all(row => map.owner(row) is none)
   expect ServingMap.load(after_finish, 10).peek([1, 2]) == [0, 1]
+}
+
+test "finishing a later batch doesn't settle an earlier one's reset" {
+  var items = new_table(1)
+  earlier = items.look_up([1, 1, 1])
+  expect items.run([1]) == ([0], [])
+  (map, checkpoint) = (items.save_serving_map(10), items.save_checkpoint(10))
+  items.finish(take earlier)
+  expect ServingMap.load(map, 10).peek([1]) == [items.shared_row(1)]
+  expect Table.restore(checkpoint, 10).1 == [Reset { row: 0, id: 1 }]
 }
 
 test "a serving map is refused if it's damaged, or from another step" {

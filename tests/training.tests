@@ -79,6 +79,20 @@ test "an empty batch applies no reset, and still trains" {
   expect model.applied == []
 }
 
+test "with_batch applies only its own resets" {
+  var (items, model) = start(2)
+  earlier = items.look_up([1, 1, 1])
+  for reset in earlier.resets { model.reset_row(reset) }
+  model.applied.clear()
+
+  expect model.watch(edit items, [1, 2, 2, 2]) == [([Reset { row: 1, id: 2 }], [0, 1, 1, 1])]
+  expect model.applied == [Reset { row: 1, id: 2 }]
+  (_, owed) = Table.restore(items.save_checkpoint(10), 10) catch e { panic("{e}") }
+  expect owed == [Reset { row: 0, id: 1 }]
+  expect items.retire([1, 2]) == [Freed { row: 1, id: 2 }]
+  items.finish(take earlier)
+}
+
 test "once the owed resets are applied, retiring returns a row with fresh weights" {
   var (items, model) = start(1)
   model.run(edit items, [1, 1, 1])
