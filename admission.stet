@@ -117,7 +117,7 @@ spec fn Table.are_consistent(self, rows: [u32], ids: [u64]) -> Bool {
   }
 }
 
-spec fn Table.is_in_use(self, row: Int) -> Bool { @batches.is_listed(row) }
+spec fn Table.is_in_use(self, row: Int) -> Bool { @batches.is_in_use(row) }
 
 // Whether this batch is open, and its private rows are in use because of it.
 pub spec fn Table.is_open(self, batch: Batch) -> Bool {
@@ -177,8 +177,7 @@ spec fn halved_if(ages: Bool, count: Int) -> Int {
   if ages { count / 2 } else { count }
 }
 
-// Whether the newest open batch uses this row.
-spec fn Table.is_held(self, row: Int) -> Bool {
+spec fn Table.is_in_newest_batch(self, row: Int) -> Bool {
   @batches.list.last() is some(newest) and newest.rows.any(used => used == row)
 }
 
@@ -238,7 +237,7 @@ pub fn Table.private_row(self, id: u64) -> u32? {
     if @owner(row) == id { result == row }
   }
 
-  @index.find(@settings.hash(id), row => @private_rows.holds(row, id))
+  @index.find(@settings.hash(id), row => @private_rows.is_owned_by(row, id))
 }
 
 pub proof fn no_private_row_is_shared(items: Table, first: u64, second: u64) {
@@ -295,7 +294,7 @@ pub fn Table.look_up(edit self, ids: [u64]) -> Batch uses Random {
   claim every open in before.batches.list { open.ticket != result.ticket }
   claim @is_open(result)
   claim every row in 0..@settings.private_rows {
-    @is_held(row) == result.rows.any(used => used == row)
+    @is_in_newest_batch(row) == result.rows.any(used => used == row)
   }
 
   // Its resets are owed for as long as it's open.
@@ -354,15 +353,15 @@ pub fn Table.look_up(edit self, ids: [u64]) -> Batch uses Random {
   }
 
   prove every at, id in ids {
-    before.is_newcomer(id) or (before.owner(rows[at]) == id and @is_held(rows[at]))
+    before.is_newcomer(id) or (before.owner(rows[at]) == id and @is_in_newest_batch(rows[at]))
   }
 
   prove every row in 0..@settings.private_rows {
-    @is_held(row) == (before.owner(row) is some(id) and ids.has(id))
+    @is_in_newest_batch(row) == (before.owner(row) is some(id) and ids.has(id))
   }
 
   prove every row in 0..@settings.private_rows {
-    @is_in_use(row) == (before.is_in_use(row) or @is_held(row))
+    @is_in_use(row) == (before.is_in_use(row) or @is_in_newest_batch(row))
   }
 
   newcomers = positions.map(at => ids[at])
@@ -419,10 +418,12 @@ pub fn Table.look_up(edit self, ids: [u64]) -> Batch uses Random {
   prove @are_rows_of(rows, ids)
   proof rows_follow_owners(self, rows, ids)
   prove every row in 0..@settings.private_rows {
-    @is_held(row) == (@owner(row) is some(id) and ids.has(id))
+    @is_in_newest_batch(row) == (@owner(row) is some(id) and ids.has(id))
   }
 
-  prove every row in 0..@settings.private_rows { @is_held(row) == rows.any(used => used == row) }
+  prove every row in 0..@settings.private_rows {
+    @is_in_newest_batch(row) == rows.any(used => used == row)
+  }
 
   prove @batches.list.last() is some(newest) and newest.ticket == ticket and every row in rows {
     row >= @settings.private_rows or newest.rows.any(used => used == row)
@@ -599,7 +600,7 @@ pub simd fn Table.peek(self, ids: [u64]) -> List<u32> {
     }
 
     if guesses.get(done + prefetch_distance) is some((_, later)) { @private_rows.prefetch(later) }
-    if @private_rows.holds(row, ids[at]) {
+    if @private_rows.is_owned_by(row, ids[at]) {
       rows[at] = row
     } else if @private_row(ids[at]) is some(found) {
       rows[at] = found
@@ -618,7 +619,9 @@ fn Table.open_batch(edit self, rows: [u32]) -> (Ticket, List<Int>) {
     and newest.reset_rows == []
     and @batches.list == old @batches.list + [newest]
   claim every open in old @batches.list { open.ticket != result.0 }
-  claim every row in 0..@settings.private_rows { @is_held(row) == rows.any(used => used == row) }
+  claim every row in 0..@settings.private_rows {
+    @is_in_newest_batch(row) == rows.any(used => used == row)
+  }
 
   claim every row in 0..@settings.private_rows {
     @owner(row) == (old self).owner(row)
@@ -702,7 +705,7 @@ simd fn Table.count_newcomers(edit self, newcomers: [u64]) -> List<Reset> {
   resets
 }
 
-// Whether just these rows have changed, each from idle to held by its new owner.
+// Whether just these rows have changed, each from idle to a new owner in the newest batch.
 spec fn has_admitted(before: Table, after: Table, resets: [Reset]) -> Bool {
   after.settings == before.settings
     and has_same_batches(before, after)
@@ -713,7 +716,7 @@ spec fn has_admitted(before: Table, after: Table, resets: [Reset]) -> Bool {
       is_reset = resets.any(reset => reset.row == row)
       (is_reset or after.private_rows.resident(row) == before.private_rows.resident(row))
         and after.is_in_use(row) == (is_reset or before.is_in_use(row))
-        and after.is_held(row) == (is_reset or before.is_held(row))
+        and after.is_in_newest_batch(row) == (is_reset or before.is_in_newest_batch(row))
     }
 }
 
@@ -756,7 +759,7 @@ fn Table.admit(edit self, id: u64) -> u32? {
     is_given = result is some(given) and given == row
     (is_given or @private_rows.resident(row) == before.private_rows.resident(row))
       and @is_in_use(row) == (is_given or before.is_in_use(row))
-      and @is_held(row) == (is_given or before.is_held(row))
+      and @is_in_newest_batch(row) == (is_given or before.is_in_newest_batch(row))
   }
 
   claim if result is some(row) {

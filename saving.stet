@@ -121,7 +121,7 @@ fn Checkpoint.restore(take self) -> (Table, List<Reset>)? {
 // Whether each reset names its row's owner, and no row is listed twice.
 spec fn are_owners_resets(resets: [Reset], private_rows: PrivateRows) -> Bool {
   resets.all_distinct(reset => reset.row)
-    and every reset in resets { private_rows.holds(reset.row, reset.id) }
+    and every reset in resets { private_rows.is_owned_by(reset.row, reset.id) }
 }
 
 fn can_be_owed(resets: [Reset], private_rows: PrivateRows) -> Bool {
@@ -129,7 +129,7 @@ fn can_be_owed(resets: [Reset], private_rows: PrivateRows) -> Bool {
 
   var is_listed = List.filled(private_rows.size(), false)
   for reset in resets {
-    if not private_rows.holds(reset.row, reset.id) or is_listed[reset.row] { return false }
+    if not private_rows.is_owned_by(reset.row, reset.id) or is_listed[reset.row] { return false }
     is_listed[reset.row] = true
   }
 

@@ -46,10 +46,12 @@ spec fn times_listed(batches: [OpenBatch], row: Int) -> Int {
   batches.sum(batch => batch.rows.count(used => used == row))
 }
 
-pub spec fn OpenBatches.is_listed(self, row: Int) -> Bool {
+// Whether any open batch was given this row. Code asks `is_idle`, which needs no search.
+pub spec fn OpenBatches.is_in_use(self, row: Int) -> Bool {
   any batch in @list { batch.rows.any(used => used == row) }
 }
 
+// Whether an open batch has this row's reset.
 pub spec fn OpenBatches.is_owed(self, row: Int) -> Bool {
   any batch in @list { batch.reset_rows.any(reset => reset == row) }
 }
@@ -60,18 +62,18 @@ pub fn OpenBatches.new(row_count: Size) -> OpenBatches {
 
 pub fn OpenBatches.row_count(self) -> Size { @uses.size }
 
-pub fn OpenBatches.is_in_use(self, row: Size) -> Bool {
+pub fn OpenBatches.is_idle(self, row: Size) -> Bool {
   require row < @row_count()
-  claim result == @is_listed(row)
+  claim result == not @is_in_use(row)
 
-  @uses[row] > 0
+  @uses[row] == 0
 }
 
 // Returns the rows whose resets the caller may not have applied yet, oldest batch first.
 pub fn OpenBatches.owed_rows(self) -> List<u32> {
   claim result.all_distinct(row => row)
   claim every row: u32 { result.has(row) == @is_owed(row) }
-  claim every row in result { row < @row_count() and @is_listed(row) }
+  claim every row in result { row < @row_count() and @is_in_use(row) }
 
   proof joined_resets(@list)
   @list.flat_map(batch => batch.reset_rows)
@@ -108,7 +110,7 @@ pub fn OpenBatches.open(edit self, take rows: List<u32>) -> Ticket {
 
 // Adds a row that has just got a new owner.
 pub fn OpenBatches.add_to_newest(edit self, row: u32) {
-  proved require @list.size > 0 and row < @row_count() and not @is_listed(row)
+  proved require @list.size > 0 and row < @row_count() and not @is_in_use(row)
 
   edit newest = @list[@list.size - 1]
   newest.rows.push(row)
@@ -139,7 +141,7 @@ test "a row is in use until the last batch that lists it is closed" {
   batches.add_to_newest(2)
   expect batches.uses == [1, 3, 1]
   batches.close(second)
-  expect [0, 1, 2].map(row => batches.is_in_use(row)) == [true, true, false]
+  expect [0, 1, 2].map(row => batches.is_idle(row)) == [false, false, true]
   batches.close(first)
   expect batches.uses == [0, 0, 0]
 }

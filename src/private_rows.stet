@@ -75,14 +75,14 @@ pub fn PrivateRows.resident(self, row: Int) -> Resident? { try @residents.get(ro
 
 pub fn PrivateRows.owners(self) -> List<u64?> { @residents.map(resident => resident?.id) }
 
-pub fn PrivateRows.holds(self, row: Int, id: u64) -> Bool {
+pub fn PrivateRows.is_owned_by(self, row: Int, id: u64) -> Bool {
   @resident(row) is some(resident) and resident.id == id
 }
 
 pub spec fn PrivateRows.has_distinct_owners(self) -> Bool {
   every row in 0..@size() {
     every other in 0..@size() {
-      if @resident(row) is some(resident) and @holds(other, resident.id) { other == row }
+      if @resident(row) is some(resident) and @is_owned_by(other, resident.id) { other == row }
     }
   }
 }
@@ -126,7 +126,7 @@ pub fn PrivateRows.place(edit self, newcomer: Resident, batches: OpenBatches) ->
   // A resident loses its row only if it's idle, and only to a strictly higher count.
   claim every row, before in old @residents {
     if before is some(resident) and @residents[row] != before {
-      not batches.is_listed(row) and newcomer.count > resident.count
+      not batches.is_in_use(row) and newcomer.count > resident.count
     }
   }
 
@@ -142,12 +142,10 @@ fn PrivateRows.find_weaker(edit self, count: Size, batches: OpenBatches) -> u32?
 
     // Whichever row is chosen so far is one that the newcomer may displace.
     invariant if weakest is some(row) {
-      @resident(row) is some(found) and found.count < count and not batches.is_listed(row)
+      @resident(row) is some(found) and found.count < count and not batches.is_in_use(row)
     }
 
-    if @residents[@hand] is some(resident)
-        and resident.count < lowest
-        and not batches.is_in_use(@hand) {
+    if @residents[@hand] is some(resident) and resident.count < lowest and batches.is_idle(@hand) {
       weakest = u32(@hand)
       lowest = resident.count
     }
@@ -163,15 +161,15 @@ pub data Freed { row: u32, id: u64 }
 // Takes a resident's count to 0, and frees its row unless that's in use. Returns whether it did.
 pub fn PrivateRows.retire(edit self, row: u32, batches: OpenBatches) -> Bool {
   proved require batches.row_count() == @size() and @resident(row) is not none
-  claim result == not batches.is_listed(row)
+  claim result == not batches.is_in_use(row)
   claim every at, before in old @residents {
-    @residents[at] == if at == row { retired(before, batches.is_listed(row)) } else { before }
+    @residents[at] == if at == row { retired(before, batches.is_in_use(row)) } else { before }
   }
 
   claim @free == old @free + if result { [row] } else { [] }
   claim never panics
 
-  if batches.is_in_use(row) {
+  if not batches.is_idle(row) {
     edit resident = @residents[row] else panic("only a resident is retired")
     resident.count = 0
     return false
@@ -190,17 +188,17 @@ spec fn retired(before: Resident?, is_in_use: Bool) -> Resident? {
 pub fn PrivateRows.age(edit self, batches: OpenBatches) -> List<Freed> {
   proved require batches.row_count() == @size()
   claim every row, before in old @residents {
-    @residents[row] == aged(before, batches.is_listed(row))
+    @residents[row] == aged(before, batches.is_in_use(row))
   }
 
   // A row that's in use keeps its owner, however low its count is.
   claim every row, before in old @residents {
-    if before is some(resident) and batches.is_listed(row) { @holds(row, resident.id) }
+    if before is some(resident) and batches.is_in_use(row) { @is_owned_by(row, resident.id) }
   }
 
   // It returns each row that it freed, once, with the owner that it had.
   claim every entry in result {
-    (old self).holds(entry.row, entry.id) and @resident(entry.row) is none
+    (old self).is_owned_by(entry.row, entry.id) and @resident(entry.row) is none
   }
 
   claim result.all_distinct(entry => entry.row)
@@ -214,7 +212,7 @@ pub fn PrivateRows.age(edit self, batches: OpenBatches) -> List<Freed> {
   for row in 0..@size() {
     edit resident = @residents[row] else continue
     resident.count /= 2
-    if resident.count == 0 and not batches.is_in_use(row) {
+    if resident.count == 0 and batches.is_idle(row) {
       freed.push(Freed { row: u32(row), id: resident.id })
       @residents[row] = none
       @free.push(u32(row))
