@@ -1,11 +1,15 @@
 // Gives frequently seen identifiers their own rows in a fixed weight array, and sends rare ones to
 // shared rows. The private rows come first in the array, and the shared rows follow them.
+//
+// This file has the calls for training, and saving.stet has those that save and load. specs.stet
+// defines the terms in their claims.
 
 pub module
 
-part saving
+part lookup, saving, specs, proofs/lookup
 
 import bytes { Bytes }
+import ./proofs/lists { filter_by_position, filter_keeps_prefix }
 import ./src/envelope
 import ./src/hashing { Hash }
 import ./src/open_batches { OpenBatches, Ticket }
@@ -92,113 +96,6 @@ pub type Table {
   claim every pub method except [finish] {
     every open in old @batches.list { @batches.list.has(open) }
   }
-
-spec fn Settings.indexed_as(self, resident: Resident?) -> Hash? { @hash((try resident).id) }
-
-spec fn Table.is_newcomer(self, id: u64) -> Bool {
-  every row in 0..@settings.private_rows { @owner(row) != id }
-}
-
-// Whether the identifier owns this row, or else owns none and this is its shared row.
-spec fn Table.is_row_of(self, row: u32, id: u64) -> Bool {
-  @owner(row) == id or (@is_newcomer(id) and row == @shared_row(id))
-}
-
-spec fn Table.are_rows_of(self, rows: [u32], ids: [u64]) -> Bool {
-  rows.size == ids.size and every at, id in ids { @is_row_of(rows[at], id) }
-}
-
-// Whether an identifier has the same row wherever it appears, and no two share a private row.
-spec fn Table.are_consistent(self, rows: [u32], ids: [u64]) -> Bool {
-  rows.size == ids.size and every i, row in rows {
-    row < @row_count() and every j, other in rows {
-      if ids[i] == ids[j] { row == other } else { row != other or row >= @settings.private_rows }
-    }
-  }
-}
-
-spec fn Table.is_in_use(self, row: Int) -> Bool { @batches.is_in_use(row) }
-
-// Whether this batch is open, and its private rows are in use because of it.
-pub spec fn Table.is_open(self, batch: Batch) -> Bool {
-  any open in @batches.list {
-    open.ticket == batch.ticket and every row in batch.rows {
-      row >= @settings.private_rows or open.rows.any(used => used == row)
-    }
-  }
-}
-
-// Whether each private row has its owner's weights, unless an open batch has its reset.
-// `trained_for` says whose weights each one has.
-pub spec fn Table.fits_weights(self, trained_for: [u64?]) -> Bool {
-  trained_for.size == @settings.private_rows and every row, id in trained_for {
-    @owner(row) is none or @owner(row) == id or @batches.is_owed(row)
-  }
-}
-
-spec fn Table.completes_period(self, ids: [u64]) -> Bool {
-  @settings.aging_period is some(period) and @sightings_since_aging + ids.size >= period
-}
-
-// The count of the row's resident, or 0 if it's free.
-spec fn Table.count_in(self, row: Int) -> Int { @private_rows.resident(row)?.count else 0 }
-
-spec fn Table.probation_count(self, id: u64) -> Int { @probation.count(@settings.hash(id)) }
-
-spec fn Table.shares_count(self, first: u64, second: u64) -> Bool {
-  @probation.shares_count(@settings.hash(first), @settings.hash(second))
-}
-
-spec fn Table.newcomers_in(self, ids: [u64]) -> [u64] { ids.filter(id => @is_newcomer(id)) }
-
-// What a newcomer's count will be after these sightings of newcomers, if probation loses none of
-// it.
-spec fn Table.earned_count(self, id: u64, newcomers: [u64]) -> Int {
-  @probation_count(id) + newcomers.count(seen => @shares_count(seen, id))
-}
-
-spec fn Table.has_room(self, id: u64) -> Bool { @probation.has_room(@settings.hash(id)) }
-
-// Whether probation has room for the newcomer, and none of these others falls in its bucket.
-spec fn Table.is_uncontested(self, id: u64, newcomers: [u64]) -> Bool {
-  @has_room(id) and every other in newcomers {
-    other == id or not @probation.shares_bucket(@settings.hash(other), @settings.hash(id))
-  }
-}
-
-// Whether these sightings of newcomers are sure to bring this one to the admit count.
-spec fn Table.is_due(self, id: u64, newcomers: [u64]) -> Bool {
-  newcomers.has(id)
-    and @is_uncontested(id, newcomers)
-    and @probation_count(id) + newcomers.count(seen => seen == id) >= @settings.admit_count
-}
-
-spec fn halved_if(ages: Bool, count: Int) -> Int {
-  if ages { count / 2 } else { count }
-}
-
-spec fn Table.is_in_newest_batch(self, row: Int) -> Bool {
-  @batches.list.last() is some(newest) and newest.rows.any(used => used == row)
-}
-
-spec fn Table.newest_reset_rows(self) -> [u32] {
-  if @batches.list.last() is some(newest) { newest.reset_rows } else { [] }
-}
-
-// Whether the same batches are open, and only the newest one's rows differ.
-spec fn has_same_batches(before: Table, after: Table) -> Bool {
-  size = before.batches.list.size
-  size > 0
-    and after.batches.list.size == size
-    and after.batches.list[size - 1].ticket == before.batches.list[size - 1].ticket
-    and every at in 0..size - 1 { after.batches.list[at] == before.batches.list[at] }
-}
-
-spec fn keeps_rows_in_use(before: Table, after: Table) -> Bool {
-  every row in 0..before.settings.private_rows {
-    if before.is_in_use(row) { after.owner(row) == before.owner(row) }
-  }
-}
 
 pub fn Table.new(settings: Settings) -> Table {
   claim result.settings == settings
@@ -560,29 +457,6 @@ pub fn Table.retire(edit self, ids: [u64]) -> List<Freed> {
   freed
 }
 
-// Whether these identifiers have lost their counts and their idle rows. Nobody else has lost
-// anything, except a count in probation that's shared with one of them.
-spec fn has_retired(before: Table, after: Table, ids: [u64]) -> Bool {
-  (every row in 0..before.settings.private_rows {
-    if before.owner(row) is some(id) and ids.has(id) {
-      after.count_in(row) == 0 and after.owner(row) == if before.is_in_use(row) { id } else { none }
-    } else {
-      after.private_rows.resident(row) == before.private_rows.resident(row)
-    }
-  })
-    and every other: u64 {
-      is_lost = ids.any(id => before.shares_count(other, id))
-      after.probation_count(other) == if is_lost { 0 } else { before.probation_count(other) }
-    }
-}
-
-// Whether the rows are in the order that their owners first appear in the list.
-spec fn are_in_order(freed: [Freed], ids: [u64]) -> Bool {
-  every at, entry in freed {
-    ids.find(entry.id) is some(position) and every i in 0..at { ids[..position].has(freed[i].id) }
-  }
-}
-
 // Returns each identifier's current row without counting it, as evaluation and serving need.
 pub simd fn Table.peek(self, ids: [u64]) -> List<u32> {
   claim @are_rows_of(result, ids)
@@ -610,189 +484,6 @@ pub simd fn Table.peek(self, ids: [u64]) -> List<u32> {
   rows
 }
 
-// Opens a batch that uses the private rows among these, and counts their residents' sightings.
-// Returns its ticket, and the positions of the shared rows.
-fn Table.open_batch(edit self, rows: [u32]) -> (Ticket, List<Int>) {
-  claim result.1 == range_list(0, rows.size).filter(at => rows[at] >= @settings.private_rows)
-  claim @batches.list.last() is some(newest)
-    and newest.ticket == result.0
-    and newest.reset_rows == []
-    and @batches.list == old @batches.list + [newest]
-  claim every open in old @batches.list { open.ticket != result.0 }
-  claim every row in 0..@settings.private_rows {
-    @is_in_newest_batch(row) == rows.any(used => used == row)
-  }
-
-  claim every row in 0..@settings.private_rows {
-    @owner(row) == (old self).owner(row)
-      and @count_in(row) == (old self).count_in(row) + rows.count(seen => seen == row)
-  }
-
-  claim every row in 0..@settings.private_rows {
-    rows.any(seen => seen == row)
-      or @private_rows.resident(row) == (old @private_rows).resident(row)
-  }
-
-  var private = List.filled(rows.size, u32(0)), positions = List.filled(rows.size, 0)
-  var private_count = 0
-  for at, row in rows {
-    // Each row is written to both lists without a branch, and only one of them keeps it.
-    invariant private_count <= at and private.size == rows.size and positions.size == rows.size
-    invariant private[..private_count] == rows[..at].filter(seen => seen < @settings.private_rows)
-
-    // The other list has the positions of the shared rows so far.
-    invariant positions[..at - private_count]
-      == range_list(0, at).filter(i => rows[i] >= @settings.private_rows)
-
-    private[private_count] = row
-    positions[at - private_count] = at
-    private_count += Int(row < @settings.private_rows)
-  }
-
-  private.truncate(private_count)
-  positions.truncate(rows.size - private_count)
-  @private_rows.record(private)
-  (@batches.open(private), positions)
-}
-
-// Counts each newcomer, and admits it at the sighting that earns it a row. If that waited for the
-// end of the batch, later sightings could crowd its count out of probation, or overfill it.
-simd fn Table.count_newcomers(edit self, newcomers: [u64]) -> List<Reset> {
-  proved require @batches.list.size > 0
-  proved require every id in newcomers { @is_newcomer(id) }
-  claim has_admitted(old self, self, result)
-  claim has_counted(old self, self, newcomers, result)
-  claim if result.size < (old @private_rows).free_count() {
-    has_turned_nobody_away(old self, self, newcomers, result)
-      and has_admitted_all_due(old self, newcomers, result)
-  }
-
-  hashes = newcomers.map(id => @settings.hash(id))
-  var resets = List<Reset>()
-  for at, id in newcomers {
-    invariant has_admitted(old self, self, resets)
-    invariant has_counted(old self, self, newcomers[..at], resets)
-
-    invariant @private_rows.free_count() == max((old @private_rows).free_count() - resets.size, 0)
-    invariant if @private_rows.free_count() > 0 {
-      has_turned_nobody_away(old self, self, newcomers[..at], resets)
-    }
-
-    // An uncontested newcomer has each sighting counted, until it's admitted.
-    invariant if @private_rows.free_count() > 0 {
-      every other in newcomers {
-        if (old self).is_uncontested(other, newcomers[..at])
-            and resets.all(reset => reset.id != other) {
-          @has_room(other)
-            and @probation_count(other)
-              == (old self).probation_count(other) + newcomers[..at].count(seen => seen == other)
-        }
-      }
-    }
-
-    invariant if @private_rows.free_count() > 0 {
-      has_admitted_all_due(old self, newcomers[..at], resets)
-    }
-
-    if hashes.get(at + prefetch_distance) is some(later) { @probation.prefetch(later) }
-    if not resets.is_empty() and @private_row(id) is some(row) {
-      @private_rows.record([row])
-    } else if @probation.record(hashes[at]) >= @settings.admit_count and @admit(id) is some(row) {
-      resets.push(Reset { row, id })
-    }
-  }
-
-  resets
-}
-
-// Whether just these rows have changed, each from idle to a new owner in the newest batch.
-spec fn has_admitted(before: Table, after: Table, resets: [Reset]) -> Bool {
-  after.settings == before.settings
-    and has_same_batches(before, after)
-    and after.newest_reset_rows() == before.newest_reset_rows() + resets.map(reset => reset.row)
-    and resets.all_distinct(reset => reset.row)
-    and resets.all(reset => after.owner(reset.row) == reset.id and not before.is_in_use(reset.row))
-    and every row in 0..before.settings.private_rows {
-      is_reset = resets.any(reset => reset.row == row)
-      (is_reset or after.private_rows.resident(row) == before.private_rows.resident(row))
-        and after.is_in_use(row) == (is_reset or before.is_in_use(row))
-        and after.is_in_newest_batch(row) == (is_reset or before.is_in_newest_batch(row))
-    }
-}
-
-// Whether these sightings account for every newcomer's count, and for each admission.
-spec fn has_counted(before: Table, after: Table, seen: [u64], resets: [Reset]) -> Bool {
-  (every id: u64 { after.probation_count(id) <= before.earned_count(id, seen) })
-    and every reset in resets {
-      count = after.count_in(reset.row)
-      seen.has(reset.id)
-        and count >= before.settings.admit_count
-        and count > before.count_in(reset.row)
-        and count + after.probation_count(reset.id) <= before.earned_count(reset.id, seen)
-    }
-}
-
-spec fn has_turned_nobody_away(before: Table, after: Table, seen: [u64], resets: [Reset]) -> Bool {
-  resets.all(reset => before.owner(reset.row) is none)
-    and every id in seen { after.probation_count(id) < before.settings.admit_count }
-}
-
-spec fn has_admitted_all_due(before: Table, seen: [u64], resets: [Reset]) -> Bool {
-  every end in 0..=seen.size {
-    every id in seen {
-      if before.is_due(id, seen[..end]) { resets.any(reset => reset.id == id) }
-    }
-  }
-}
-
-// Gives a newcomer a free row or a weaker resident's, for the newest batch to use. It competes with
-// the count that it has in probation, and takes that with it.
-fn Table.admit(edit self, id: u64) -> u32? {
-  spec before = old self
-
-  proved require @batches.list.size > 0 and @is_newcomer(id)
-  proved require @probation_count(id) >= @settings.admit_count
-  claim has_same_batches(before, self)
-  claim @newest_reset_rows()
-    == before.newest_reset_rows() + if result is some(row) { [row] } else { [] }
-  claim every row in 0..@settings.private_rows {
-    is_given = result is some(given) and given == row
-    (is_given or @private_rows.resident(row) == before.private_rows.resident(row))
-      and @is_in_use(row) == (is_given or before.is_in_use(row))
-      and @is_in_newest_batch(row) == (is_given or before.is_in_newest_batch(row))
-  }
-
-  claim if result is some(row) {
-    @owner(row) == id
-      and not before.is_in_use(row)
-      and @count_in(row) == before.probation_count(id)
-      and @count_in(row) > before.count_in(row)
-  }
-
-  claim every other: u64 {
-    is_spent = result is not none and before.shares_count(other, id)
-    @probation_count(other) == if is_spent { 0 } else { before.probation_count(other) }
-  }
-
-  claim every other: u64 { @has_room(other) or not before.has_room(other) }
-
-  // While a row is free, nobody is displaced or turned away.
-  claim if before.private_rows.free_count() > 0 {
-    result is some(row) and before.owner(row) is none
-  }
-
-  claim @private_rows.free_count() == max(before.private_rows.free_count() - 1, 0)
-
-  hash = @settings.hash(id)
-  newcomer = Resident { id, count: @probation.count(hash) }
-  Placement { row, displaced } = try @private_rows.place(newcomer, @batches)
-  if displaced is some(resident) { @index.remove(@settings.hash(resident.id), row) }
-  @index.insert(hash, row)
-  @probation.forget(hash)
-  @batches.add_to_newest(row)
-  row
-}
-
 fn Settings.hash(self, id: u64) -> Hash { Hash(id, @seed) }
 
 fn Settings.is_time_to_age(self, sightings: Int) -> Bool {
@@ -801,28 +492,4 @@ fn Settings.is_time_to_age(self, sightings: Int) -> Bool {
 
 fn Table.shared_row_for(self, hash: Hash) -> u32 {
   u32(@settings.private_rows + hash.pick(@settings.shared_rows))
-}
-
-// A private row is among a batch's rows just if its owner is among the identifiers.
-proof fn rows_follow_owners(items: Table, rows: [u32], ids: [u64]) {
-  require items.are_rows_of(rows, ids)
-  claim items.are_consistent(rows, ids)
-  claim every row in 0..items.settings.private_rows {
-    rows.any(used => used == row) == (items.owner(row) is some(id) and ids.has(id))
-  }
-}
-
-// Picking items by their filtered positions is the same as filtering the items.
-proof fn filter_by_position(ids: [u64], is_kept: fn(u64) -> Bool, size: Int) {
-  require 0 <= size <= ids.size
-  claim range_list(0, size).filter(at => is_kept(ids[at])).map(at => ids[at])
-    == ids[..size].filter(is_kept)
-
-  if size > 0 { filter_by_position(ids, is_kept, size - 1) }
-}
-
-// What's kept of the first few items comes first in what's kept of them all.
-proof fn filter_keeps_prefix(ids: [u64], is_kept: fn(u64) -> Bool, size: Int) {
-  require 0 <= size <= ids.size
-  claim ids.filter(is_kept) == ids[..size].filter(is_kept) + ids[size..].filter(is_kept)
 }
