@@ -154,183 +154,40 @@ pub fn Table.shared_row(self, id: u64) -> u32 {
 // batches may be open at once.
 pub fn Table.look_up(edit self, ids: [u64]) -> Batch uses Random {
   spec before = old self
-  spec ages = before.completes_period(ids)
-  spec sighted = before.newcomers_in(ids)
-
-  // No row gets a new owner without a reset.
-  claim every row in 0..@settings.private_rows {
-    @owner(row) is none
-      or @owner(row) == before.owner(row)
-      or any reset in result.resets { reset.row == row }
-  }
-
-  // Each reset names its row's new owner, who is in the batch, and no row is listed twice.
-  claim every reset in result.resets {
-    @owner(reset.row) == reset.id and before.is_newcomer(reset.id) and ids.has(reset.id)
-  }
-
-  claim result.resets.all_distinct(reset => reset.row)
-
-  // A newcomer has earned its row, with a count that's strictly higher than the last owner's. That
-  // owner isn't in the batch, so its count is up to date.
-  claim every reset in result.resets {
-    earned = before.earned_count(reset.id, sighted)
-    earned >= @settings.admit_count
-      and earned > before.count_in(reset.row)
-      and every id in ids { before.owner(reset.row) != id }
-  }
 
   // A row depends only on its identifier, so an identifier keeps one row throughout the batch.
   claim @are_rows_of(result.rows, ids)
   claim @are_consistent(result.rows, ids)
 
-  // One more batch is open, which uses just the private rows that are returned.
-  claim @batches.list.last() is some(newest)
-    and newest.ticket == result.ticket
-    and @batches.list == before.batches.list + [newest]
-  claim every open in before.batches.list { open.ticket != result.ticket }
+  // The batch's rows are in use, and its resets are owed, for as long as it's open.
   claim @is_open(result)
-  claim every row in 0..@settings.private_rows {
-    @is_in_newest_batch(row) == result.rows.any(used => used == row)
+  claim opens_one_batch(before, self, result)
+
+  claim reports_new_owners(before, self, ids, result.resets)
+  claim admits_only_the_deserving(before, ids, result.resets)
+  claim counts_residents_exactly(before, self, ids, result.resets)
+  claim overcounts_no_newcomer(before, self, ids, result.resets)
+  claim if before.resident_count() + result.resets.size < before.settings.private_rows {
+    gives_out_spare_rows(before, self, ids, result.resets)
   }
 
-  // Its resets are owed for as long as it's open.
-  claim @newest_reset_rows() == result.resets.map(reset => reset.row)
-
-  // A resident that isn't displaced has each sighting counted, and is freed only if it's idle and
-  // aging takes its count to 0.
-  claim every row in 0..@settings.private_rows {
-    if before.owner(row) is some(id) and result.resets.all(reset => reset.row != row) {
-      count = halved_if(ages, before.count_in(row) + ids.count(seen => seen == id))
-      is_idle = not before.is_in_use(row) and not ids.has(id)
-      @count_in(row) == count and (@owner(row) is none) == (ages and count == 0 and is_idle)
-    }
-  }
-
-  // No newcomer is left with a higher count than it has earned, whether or not it's admitted.
-  claim every id: u64 {
-    @probation_count(id) <= halved_if(ages, before.earned_count(id, sighted))
-  }
-
-  claim every reset in result.resets {
-    @count_in(reset.row) + @probation_count(reset.id)
-      <= halved_if(ages, before.earned_count(reset.id, sighted))
-  }
-
-  // While a row is free, nobody is displaced, and nobody who has reached the admit count is left
-  // waiting.
-  spec has_spare_row = before.resident_count() + result.resets.size < before.settings.private_rows
-  claim if has_spare_row {
-    result.resets.all(reset => before.owner(reset.row) is none) and every id in ids {
-      not before.is_newcomer(id) or @probation_count(id) < @settings.admit_count
-    }
-  }
-
-  // A newcomer that's due a row at any point gets one, whatever follows in the batch.
-  claim if has_spare_row {
-    every end in 0..=ids.size {
-      every id in ids {
-        if before.is_due(id, before.newcomers_in(ids[..end])) {
-          result.resets.any(reset => reset.id == id)
-        }
-      }
-    }
-  }
-
-  claim @sightings_since_aging == if ages { 0 } else { before.sightings_since_aging + ids.size }
-
-  var rows = @peek(ids)
+  claim @sightings_since_aging
+    == if before.completes_period(ids) { 0 } else { before.sightings_since_aging + ids.size }
 
   // The residents come first, so that no newcomer can displace one that appears later in the batch.
+  var rows = @peek(ids)
   (ticket, positions) = @open_batch(rows)
-  prove every row in 0..@settings.private_rows {
-    if before.owner(row) is some(id) {
-      rows.count(seen => seen == row) == ids.count(seen => seen == id)
-    }
-  }
-
-  prove every at, id in ids {
-    before.is_newcomer(id) or (before.owner(rows[at]) == id and @is_in_newest_batch(rows[at]))
-  }
-
-  prove every row in 0..@settings.private_rows {
-    @is_in_newest_batch(row) == (before.owner(row) is some(id) and ids.has(id))
-  }
-
-  prove every row in 0..@settings.private_rows {
-    @is_in_use(row) == (before.is_in_use(row) or @is_in_newest_batch(row))
-  }
+  proof opening_counts_the_residents(before, self, ids, rows)
+  spec opened = self
 
   newcomers = positions.map(at => ids[at])
-  prove positions == range_list(0, ids.size).filter(at => before.is_newcomer(ids[at]))
-  prove newcomers == sighted by {
-    filter_by_position(ids, id => before.is_newcomer(id), ids.size)
-  }
-
   resets = @count_newcomers(newcomers)
-  prove if before.resident_count() + resets.size < @settings.private_rows {
-    every end in 0..=ids.size {
-      every id in ids {
-        if before.is_due(id, before.newcomers_in(ids[..end])) {
-          resets.any(reset => reset.id == id)
-        }
-      }
-    }
-  } by {
-    prove every end in 0..=ids.size {
-      earlier = before.newcomers_in(ids[..end])
-      earlier.size <= newcomers.size and earlier == newcomers[..earlier.size]
-    } by {
-      filter_keeps_prefix(ids, id => before.is_newcomer(id), end)
-    }
-  }
-
-  prove every id: u64 { @probation_count(id) <= before.earned_count(id, sighted) }
-  prove every reset in resets {
-    earned = before.earned_count(reset.id, sighted)
-    earned >= @settings.admit_count
-      and earned > before.count_in(reset.row)
-      and earned >= @count_in(reset.row) + @probation_count(reset.id)
-  }
-
-  prove every reset in resets {
-    every id in ids { before.owner(reset.row) != id }
-  }
-
-  prove every at, id in ids { before.is_newcomer(id) or @owner(rows[at]) == id }
+  proof admissions_were_earned(before, opened, self, ids, resets)
 
   // The newcomers' rows are settled only after the last admission, so that an identifier which
   // earns its row late in the batch has that row from the start.
-  if not resets.is_empty() {
-    spec first_rows = rows
-    for at, row in @peek(newcomers) {
-      invariant rows.size == ids.size
-      invariant every i in 0..ids.size { @is_row_of(rows[i], ids[i]) or rows[i] == first_rows[i] }
-      invariant every k in 0..at { @is_row_of(rows[positions[k]], ids[positions[k]]) }
-
-      rows[positions[at]] = row
-    }
-  }
-
-  prove @are_rows_of(rows, ids)
+  if not resets.is_empty() { @settle_rows(edit rows, positions, newcomers) }
   proof rows_follow_owners(self, rows, ids)
-  prove every row in 0..@settings.private_rows {
-    @is_in_newest_batch(row) == (@owner(row) is some(id) and ids.has(id))
-  }
-
-  prove every row in 0..@settings.private_rows {
-    @is_in_newest_batch(row) == rows.any(used => used == row)
-  }
-
-  prove @batches.list.last() is some(newest) and newest.ticket == ticket and every row in rows {
-    row >= @settings.private_rows or newest.rows.any(used => used == row)
-  }
-
-  prove every row in 0..@settings.private_rows {
-    if before.owner(row) is some(id) and resets.all(reset => reset.row != row) {
-      @is_in_use(row) == (before.is_in_use(row) or ids.has(id))
-    }
-  }
 
   // Aging comes last, when this batch's rows are already in use.
   sightings = @sightings_since_aging + ids.size

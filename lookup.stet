@@ -4,25 +4,12 @@ part of admission
 // Opens a batch that uses the private rows among these, and counts their residents' sightings.
 // Returns its ticket, and the positions of the shared rows.
 fn Table.open_batch(edit self, rows: [u32]) -> (Ticket, List<Int>) {
-  claim result.1 == range_list(0, rows.size).filter(at => rows[at] >= @settings.private_rows)
+  claim result.1 == (old self).shared_positions(rows)
   claim @batches.list.last() is some(newest)
     and newest.ticket == result.0
     and newest.reset_rows == []
-    and @batches.list == old @batches.list + [newest]
   claim every open in old @batches.list { open.ticket != result.0 }
-  claim every row in 0..@settings.private_rows {
-    @is_in_newest_batch(row) == rows.any(used => used == row)
-  }
-
-  claim every row in 0..@settings.private_rows {
-    @owner(row) == (old self).owner(row)
-      and @count_in(row) == (old self).count_in(row) + rows.count(seen => seen == row)
-  }
-
-  claim every row in 0..@settings.private_rows {
-    rows.any(seen => seen == row)
-      or @private_rows.resident(row) == (old @private_rows).resident(row)
-  }
+  claim has_opened(old self, self, rows)
 
   var private = List.filled(rows.size, u32(0)), positions = List.filled(rows.size, 0)
   var private_count = 0
@@ -51,18 +38,13 @@ fn Table.open_batch(edit self, rows: [u32]) -> (Ticket, List<Int>) {
 simd fn Table.count_newcomers(edit self, newcomers: [u64]) -> List<Reset> {
   proved require @batches.list.size > 0
   proved require every id in newcomers { @is_newcomer(id) }
-  claim has_admitted(old self, self, result)
-  claim has_counted(old self, self, newcomers, result)
-  claim if result.size < (old @private_rows).free_count() {
-    has_turned_nobody_away(old self, self, newcomers, result)
-      and has_admitted_all_due(old self, newcomers, result)
-  }
+  claim has_counted_newcomers(old self, self, newcomers, result)
 
   hashes = newcomers.map(id => @settings.hash(id))
   var resets = List<Reset>()
   for at, id in newcomers {
     invariant has_admitted(old self, self, resets)
-    invariant has_counted(old self, self, newcomers[..at], resets)
+    invariant are_counts_earned(old self, self, newcomers[..at], resets)
 
     invariant @private_rows.free_count() == max((old @private_rows).free_count() - resets.size, 0)
     invariant if @private_rows.free_count() > 0 {
@@ -142,4 +124,13 @@ fn Table.admit(edit self, id: u64) -> u32? {
   @probation.forget(hash)
   @batches.add_to_newest(row)
   row
+}
+
+// Writes each newcomer's current row at its position in the batch.
+fn Table.settle_rows(self, edit rows: [u32], positions: [Int], newcomers: [u64]) {
+  proved require positions.size == newcomers.size and positions.all_distinct(at => at)
+  claim every k, at in positions { @is_row_of(rows[at], newcomers[k]) }
+  claim every at, row in rows { row == (old rows)[at] or positions.has(at) }
+
+  for done, row in @peek(newcomers) { rows[positions[done]] = row }
 }

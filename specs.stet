@@ -105,6 +105,88 @@ spec fn halved_if(ages: Bool, count: Int) -> Int {
   if ages { count / 2 } else { count }
 }
 
+// What a lookup does
+
+// One more batch is open, which uses just the private rows that are returned, and owes its resets.
+spec fn opens_one_batch(before: Table, after: Table, batch: Batch) -> Bool {
+  after.batches.list.last() is some(newest)
+    and newest.ticket == batch.ticket
+    and newest.reset_rows == batch.resets.map(reset => reset.row)
+    and after.batches.list == before.batches.list + [newest]
+    and before.batches.list.all(open => open.ticket != batch.ticket)
+    and every row in 0..after.settings.private_rows {
+      after.is_in_newest_batch(row) == batch.rows.any(used => used == row)
+    }
+}
+
+// Each reset names its row's new owner, who is in the batch, and no row is listed twice. No row
+// gets a new owner without a reset.
+spec fn reports_new_owners(before: Table, after: Table, ids: [u64], resets: [Reset]) -> Bool {
+  (every reset in resets {
+    after.owner(reset.row) == reset.id and before.is_newcomer(reset.id) and ids.has(reset.id)
+  })
+    and resets.all_distinct(reset => reset.row)
+    and every row in 0..after.settings.private_rows {
+      after.owner(row) is none
+        or after.owner(row) == before.owner(row)
+        or any reset in resets { reset.row == row }
+    }
+}
+
+// A newcomer has earned its row, with a count that's strictly higher than the last owner's. That
+// owner isn't in the batch, so its count is up to date.
+spec fn admits_only_the_deserving(before: Table, ids: [u64], resets: [Reset]) -> Bool {
+  every reset in resets {
+    earned = before.earned_count(reset.id, before.newcomers_in(ids))
+    earned >= before.settings.admit_count
+      and earned > before.count_in(reset.row)
+      and every id in ids { before.owner(reset.row) != id }
+  }
+}
+
+// A resident that isn't displaced has each sighting counted, and is freed only if it's idle and
+// aging takes its count to 0.
+spec fn counts_residents_exactly(before: Table, after: Table, ids: [u64], resets: [Reset]) -> Bool {
+  ages = before.completes_period(ids)
+  every row in 0..after.settings.private_rows {
+    if before.owner(row) is some(id) and resets.all(reset => reset.row != row) {
+      count = halved_if(ages, before.count_in(row) + ids.count(seen => seen == id))
+      is_idle = not before.is_in_use(row) and not ids.has(id)
+      after.count_in(row) == count
+        and (after.owner(row) is none) == (ages and count == 0 and is_idle)
+    }
+  }
+}
+
+// No newcomer is left with a higher count than it has earned, whether or not it's admitted.
+spec fn overcounts_no_newcomer(before: Table, after: Table, ids: [u64], resets: [Reset]) -> Bool {
+  ages = before.completes_period(ids)
+  sighted = before.newcomers_in(ids)
+  (every id: u64 {
+    after.probation_count(id) <= halved_if(ages, before.earned_count(id, sighted))
+  })
+    and every reset in resets {
+      after.count_in(reset.row) + after.probation_count(reset.id)
+        <= halved_if(ages, before.earned_count(reset.id, sighted))
+    }
+}
+
+// Nobody is displaced, and nobody who has reached the admit count is left waiting. A newcomer
+// that's due a row at any point gets one, whatever follows in the batch.
+spec fn gives_out_spare_rows(before: Table, after: Table, ids: [u64], resets: [Reset]) -> Bool {
+  resets.all(reset => before.owner(reset.row) is none)
+    and (every id in ids {
+      not before.is_newcomer(id) or after.probation_count(id) < after.settings.admit_count
+    })
+    and every end in 0..=ids.size {
+      every id in ids {
+        if before.is_due(id, before.newcomers_in(ids[..end])) {
+          resets.any(reset => reset.id == id)
+        }
+      }
+    }
+}
+
 // What retiring does
 
 // Whether these identifiers have lost their counts and their idle rows. Nobody else has lost
