@@ -12,14 +12,16 @@ import bytes { Bytes }
 import ./proofs/lists { filter_by_position, filter_keeps_prefix }
 import ./src/envelope
 import ./src/hashing { Hash }
+import ./src/layout { max_rows }
 import ./src/open_batches { OpenBatches, Ticket }
+import ./src/prefetching { prefetch_distance }
 import ./src/private_rows { Placement, PrivateRows, Resident, SavedRows }
 import ./src/probation { Probation }
-import ./src/row_index { RowIndex, are_distinct, prefetch_distance }
+import ./src/row_index { RowIndex, are_distinct }
 import ./src/serving_map { SavedMap }
 
-// The limit lets a u32 number the private and shared rows together.
-pub type RowCount = Int where 1 <= it <= 1 << 31
+// There may be up to 2^31 rows of each kind.
+pub type RowCount = Int where 1 <= it <= max_rows
 
 // A probation counter has 16 bits.
 pub type AdmitCount = u16 where it >= 1
@@ -147,7 +149,7 @@ pub proof fn no_private_row_is_shared(items: Table, first: u64, second: u64) {
 pub fn Table.shared_row(self, id: u64) -> u32 {
   claim @settings.private_rows <= result < @row_count()
 
-  @shared_row_for(@settings.hash(id))
+  layout.shared_row(@settings.hash(id), @settings.private_rows, @settings.shared_rows)
 }
 
 // Counts a batch of identifiers, admits those that have earned it, and returns their rows. Several
@@ -321,7 +323,8 @@ pub simd fn Table.peek(self, ids: [u64]) -> List<u32> {
   claim never panics
 
   hashes = ids.map(id => @settings.hash(id))
-  var rows = hashes.map(hash => @shared_row_for(hash))
+  var rows =
+    hashes.map(hash => layout.shared_row(hash, @settings.private_rows, @settings.shared_rows))
   guesses = @index.guess_all(hashes)
   for done, (at, row) in guesses {
     invariant rows.size == ids.size
@@ -345,8 +348,4 @@ fn Settings.hash(self, id: u64) -> Hash { Hash(id, @seed) }
 
 fn Settings.is_time_to_age(self, sightings: Int) -> Bool {
   @aging_period is some(period) and sightings >= period
-}
-
-fn Table.shared_row_for(self, hash: Hash) -> u32 {
-  u32(@settings.private_rows + hash.pick(@settings.shared_rows))
 }

@@ -1,4 +1,5 @@
 // The exact entry of each private row. Only this module changes who owns a row.
+import ./layout { max_rows }
 import ./open_batches { OpenBatches }
 
 // A newcomer challenges this many residents. Finding the weakest of them all would mean keeping
@@ -13,7 +14,7 @@ pub type PrivateRows {
   pub readonly free: List<u32>,
   // The next row to be challenged. It goes round the rows like a clock's hand.
   pub readonly hand: Size = 0,
-} where 1 <= residents.size <= 1 << 31
+} where 1 <= residents.size <= max_rows
   claim @hand < @residents.size
   // The free list has no row that somebody owns, and no row twice.
   claim every row in @free { row < @residents.size and @residents[row] is none }
@@ -24,7 +25,7 @@ pub type PrivateRows {
   claim @free.size == @residents.count(resident => resident is none)
 
 pub fn PrivateRows.new(size: Size) -> PrivateRows {
-  require 1 <= size <= 1 << 31
+  require 1 <= size <= max_rows
 
   PrivateRows {
     residents: List.filled(size, none),
@@ -51,7 +52,7 @@ pub fn PrivateRows.restore(take saved: SavedRows) -> PrivateRows? {
   }
 
   SavedRows { residents, free, hand } = take saved
-  if not hand < residents.size <= 1 << 31 { return none }
+  if not hand < residents.size <= max_rows { return none }
   if free.size != residents.count(resident => resident is none) { return none }
 
   var is_listed = List.filled(residents.size, false)

@@ -6,13 +6,12 @@
 // An entry that finds its bucket full goes on to the next, and each bucket counts the entries that
 // went past it. So a removal leaves no tombstone, and the index never has to be rebuilt.
 import ./hashing { Hash }
+import ./layout { max_rows }
+import ./prefetching { prefetch_distance }
 import ./slots { bucket_size, has_slot, matching }
 
 // With this many entries to a bucket on average, about one bucket in 250 overflows.
 const planned_load = 3
-
-// A large table doesn't fit in the cache, so each pass asks for memory this many items ahead.
-pub const prefetch_distance = 16
 
 const vacant: u16 = 0
 
@@ -30,7 +29,7 @@ pub type RowIndex {
   // Each row's entry, if it has one.
   entries: ProofOnly<List<Entry?>>,
 } where buckets.size > 0
-  claim @entries.size < @buckets.size * bucket_size and @entries.size <= 1 << 31
+  claim @entries.size < @buckets.size * bucket_size and @entries.size <= max_rows
   // The slots hold those entries, and no others.
   claim every row in 0..@entries.size {
     if @entries[row] is some(entry) {
@@ -71,7 +70,7 @@ spec fn went_past(entry: Entry?, at: Int, size: Size) -> Bool {
 pub spec fn RowIndex.hashes(self) -> [Hash?] { @entries.map(entry => entry?.hash) }
 
 pub fn RowIndex.new(capacity: Size) -> RowIndex {
-  require 1 <= capacity <= 1 << 31
+  require 1 <= capacity <= max_rows
   claim result.hashes().size == capacity and every hash in result.hashes() { hash is none }
 
   RowIndex {
@@ -96,7 +95,7 @@ pub spec fn are_distinct(owners: [u64?]) -> Bool {
 
 // Indexes each row's owner. Returns none if an identifier has two rows.
 pub fn RowIndex.of(owners: [u64?], seed: u64) -> RowIndex? {
-  require 1 <= owners.size <= 1 << 31
+  require 1 <= owners.size <= max_rows
   claim (result is not none) == are_distinct(owners)
   claim if result is some(index) { index.is_index_of(owners, seed) }
   claim never panics

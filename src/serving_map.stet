@@ -2,11 +2,13 @@
 import bytes { Bytes }
 import ./envelope { LoadError }
 import ./hashing { Hash }
-import ./row_index { RowIndex, are_distinct, prefetch_distance }
+import ./layout { max_rows }
+import ./prefetching { prefetch_distance }
+import ./row_index { RowIndex, are_distinct }
 
 // Every later version has to load these bytes.
 pub data SavedMap { owners: List<u64?>, shared_rows: Size, seed: u64 }
-  where 1 <= owners.size <= 1 << 31 and 1 <= shared_rows <= 1 << 31
+  where 1 <= owners.size <= max_rows and 1 <= shared_rows <= max_rows
 
 pub SavedMap is Bytes
 
@@ -17,7 +19,9 @@ pub type ServingMap { saved: SavedMap, index: RowIndex }
 
 pub spec fn contents(map: ServingMap) -> SavedMap { map.saved }
 
-pub spec fn ServingMap.shared_row(self, id: u64) -> u32 { @shared_row_for(Hash(id, @saved.seed)) }
+pub spec fn ServingMap.shared_row(self, id: u64) -> u32 {
+  layout.shared_row(Hash(id, @saved.seed), @saved.owners.size, @saved.shared_rows)
+}
 
 // Whether the identifier owns this row, or else owns none and this is its shared row.
 spec fn ServingMap.is_row_of(self, row: u32, id: u64) -> Bool {
@@ -49,7 +53,7 @@ pub simd fn ServingMap.peek(self, ids: [u64]) -> List<u32> {
   claim never panics
 
   hashes = ids.map(id => Hash(id, @saved.seed))
-  var rows = hashes.map(hash => @shared_row_for(hash))
+  var rows = hashes.map(hash => layout.shared_row(hash, @saved.owners.size, @saved.shared_rows))
   guesses = @index.guess_all(hashes)
   for done, (at, _) in guesses {
     invariant rows.size == ids.size
@@ -63,8 +67,4 @@ pub simd fn ServingMap.peek(self, ids: [u64]) -> List<u32> {
   }
 
   rows
-}
-
-fn ServingMap.shared_row_for(self, hash: Hash) -> u32 {
-  u32(@saved.owners.size + hash.pick(@saved.shared_rows))
 }
