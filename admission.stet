@@ -322,26 +322,13 @@ pub simd fn Table.peek(self, ids: [u64]) -> List<u32> {
   claim @are_consistent(result, ids)
   claim never panics
 
-  hashes = ids.map(id => @settings.hash(id))
-  var rows =
-    hashes.map(hash => layout.shared_row(hash, @settings.private_rows, @settings.shared_rows))
-  guesses = @index.guess_all(hashes)
-  for done, (at, row) in guesses {
-    invariant rows.size == ids.size
-    invariant every i, id in ids { @owner(rows[i]) == id or rows[i] == @shared_row(id) }
-    invariant every i, id in ids {
-      @is_row_of(rows[i], id) or any k in done..guesses.size { guesses[k].0 == i }
-    }
-
-    if guesses.get(done + prefetch_distance) is some((_, later)) { @private_rows.prefetch(later) }
-    if @private_rows.is_owned_by(row, ids[at]) {
-      rows[at] = row
-    } else if @private_row(ids[at]) is some(found) {
-      rows[at] = found
-    }
-  }
-
-  rows
+  @index.rows_of(
+    ids,
+    @settings.seed,
+    shared_row: hash => layout.shared_row(hash, @settings.private_rows, @settings.shared_rows),
+    is_owned_by: (row, id) => @private_rows.is_owned_by(row, id),
+    prefetch_owner: row => @private_rows.prefetch(row),
+  )
 }
 
 fn Settings.hash(self, id: u64) -> Hash { Hash(id, @seed) }

@@ -119,10 +119,10 @@ pub fn RowIndex.of(owners: [u64?], seed: u64) -> RowIndex? {
 pub inline fn RowIndex.prefetch(self, hash: Hash) { @buckets.prefetch(@home(hash)) }
 
 // If `is_possible` is false, the hash has no entry. Otherwise `row` is nearly always its row.
-pub data Guess { is_possible: Bool, row: u32 }
+data Guess { is_possible: Bool, row: u32 }
 
 // Looks in just one bucket. It has no branch, since hits and misses come in no predictable order.
-pub inline fn RowIndex.guess(self, hash: Hash) -> Guess {
+inline fn RowIndex.guess(self, hash: Hash) -> Guess {
   claim if @hashes().has(hash) { result.is_possible }
 
   bucket = @buckets[@home(hash)]
@@ -134,7 +134,7 @@ pub inline fn RowIndex.guess(self, hash: Hash) -> Guess {
 }
 
 // Returns the position of each hash that may have an entry, with the guess at its row.
-pub inline fn RowIndex.guess_all(self, hashes: [Hash]) -> List<(Int, u32)> {
+inline fn RowIndex.guess_all(self, hashes: [Hash]) -> List<(Int, u32)> {
   claim every (at, _) in result { 0 <= at < hashes.size }
   claim every at, hash in hashes {
     not @hashes().has(hash) or any k in 0..result.size { result[k].0 == at }
@@ -199,6 +199,54 @@ pub fn RowIndex.find(self, hash: Hash, is_wanted: pure fn(u32) -> Bool) -> u32? 
   }
 
   none
+}
+
+// Returns the row that each identifier owns, or else its shared row. A table and a serving map keep
+// their owners differently, so each says how to test one, and how to ask for its memory early.
+pub inline fn RowIndex.rows_of(
+  self,
+  ids: [u64],
+  seed: u64,
+  shared_row: pure fn(Hash) -> u32,
+  is_owned_by: pure fn(u32, u64) -> Bool,
+  prefetch_owner: fn(u32),
+) -> List<u32> {
+  claim result.size == ids.size and every at, id in ids {
+    is_owned_by(result[at], id)
+      or (result[at] == shared_row(Hash(id, seed)) and @has_no_row(id, seed, is_owned_by))
+  }
+
+  hashes = ids.map(id => Hash(id, seed))
+  var rows = hashes.map(hash => shared_row(hash))
+  guesses = @guess_all(hashes)
+  for done, (at, guess) in guesses {
+    invariant rows.size == ids.size
+    invariant every i, id in ids { is_owned_by(rows[i], id) or rows[i] == shared_row(hashes[i]) }
+    invariant every i, id in ids {
+      is_owned_by(rows[i], id)
+        or @has_no_row(id, seed, is_owned_by)
+        or any k in done..guesses.size { guesses[k].0 == i }
+    }
+
+    if guesses.get(done + prefetch_distance) is some((_, later)) { prefetch_owner(later) }
+
+    // A search would find the same row, but the guess is nearly always right, and costs less.
+    id = ids[at]
+    if is_owned_by(guess, id) {
+      rows[at] = guess
+    } else if @find(Hash(id, seed), row => is_owned_by(row, id)) is some(found) {
+      rows[at] = found
+    }
+  }
+
+  rows
+}
+
+// Whether the identifier owns none of the rows that were inserted with its hash.
+spec fn RowIndex.has_no_row(self, id: u64, seed: u64, is_owned_by: fn(u32, u64) -> Bool) -> Bool {
+  every row: u32 {
+    not (row < @hashes().size and @hashes()[row] == Hash(id, seed) and is_owned_by(row, id))
+  }
 }
 
 pub fn RowIndex.insert(edit self, hash: Hash, row: u32) {

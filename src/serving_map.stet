@@ -3,7 +3,6 @@ import bytes { Bytes }
 import ./envelope { LoadError }
 import ./hashing { Hash }
 import ./layout { max_rows }
-import ./prefetching { prefetch_distance }
 import ./row_index { RowIndex, are_distinct }
 
 // Every later version has to load these bytes.
@@ -52,19 +51,11 @@ pub simd fn ServingMap.peek(self, ids: [u64]) -> List<u32> {
   claim every row in result { row < @row_count() }
   claim never panics
 
-  hashes = ids.map(id => Hash(id, @saved.seed))
-  var rows = hashes.map(hash => layout.shared_row(hash, @saved.owners.size, @saved.shared_rows))
-  guesses = @index.guess_all(hashes)
-  for done, (at, _) in guesses {
-    invariant rows.size == ids.size
-    invariant every i, id in ids { @owner(rows[i]) == id or rows[i] == @shared_row(id) }
-    invariant every i, id in ids {
-      @is_row_of(rows[i], id) or any k in done..guesses.size { guesses[k].0 == i }
-    }
-
-    if guesses.get(done + prefetch_distance) is some((_, later)) { @saved.owners.prefetch(later) }
-    if @index.find(hashes[at], row => @owner(row) == ids[at]) is some(found) { rows[at] = found }
-  }
-
-  rows
+  @index.rows_of(
+    ids,
+    @saved.seed,
+    shared_row: hash => layout.shared_row(hash, @saved.owners.size, @saved.shared_rows),
+    is_owned_by: (row, id) => @owner(row) == id,
+    prefetch_owner: row => @saved.owners.prefetch(row),
+  )
 }
