@@ -1,62 +1,61 @@
 import runtime
 import sim
 import tasks
-
-fn Table.restored(self) -> (Table, List<Reset>) { Table.restore(@save_checkpoint(10), 10) }
+import ./tests/tables { map_of, new_table, reload, run, see }
 
 test "a checkpoint keeps the settings, the owners and the newcomers' counts" {
   var items = new_table(2)
-  _ = items.run([7, 7, 7, 8, 8])
-  var (restored, owed) = items.restored()
+  _ = run(edit items, [7, 7, 7, 8, 8])
+  var (restored, owed) = reload(items)
   expect owed == [] and restored.settings == items.settings and restored.owner(0) == 7
   expect restored.save_checkpoint(10) == items.save_checkpoint(10)
-  expect restored.run([8]) == ([1], [Reset { row: 1, id: 8 }])
-  expect items.run([8]) == ([1], [Reset { row: 1, id: 8 }])
+  expect run(edit restored, [8]) == ([1], [Reset { row: 1, id: 8 }])
+  expect run(edit items, [8]) == ([1], [Reset { row: 1, id: 8 }])
 }
 
 test "a checkpoint keeps a resident's count, even beyond a probation counter's limit" {
   var items = new_table(1)
-  _ = items.see(1, 100_000)
-  items = items.restored().0
+  _ = see(edit items, 1, 100_000)
+  items = reload(items).0
   items.age()
-  expect items.see(2, 50_000) == []
-  expect items.see(2, 1) == [Reset { row: 0, id: 2 }]
+  expect see(edit items, 2, 50_000) == []
+  expect see(edit items, 2, 1) == [Reset { row: 0, id: 2 }]
 }
 
 test "a checkpoint keeps the highest admit count and identifier, and the most shared rows" {
   id = u64.max_value()
   var items = Table(Settings { ..Settings(1, 1 << 31), admit_count: 65_535, aging_period: none })
   expect items.row_count() == 2_147_483_649
-  expect items.run(List.filled(65_534, id)) == (List.filled(65_534, items.shared_row(id)), [])
-  var (restored, owed) = items.restored()
+  expect run(edit items, List.filled(65_534, id)) == (List.filled(65_534, items.shared_row(id)), [])
+  var (restored, owed) = reload(items)
   expect owed == []
-  expect restored.run([id]) == ([0], [Reset { row: 0, id }])
+  expect run(edit restored, [id]) == ([0], [Reset { row: 0, id }])
 }
 
 test "a checkpoint keeps the time of the next aging" {
-  var items = Table(Settings { ..Settings(4, 4), aging_period: 5 })
-  _ = items.run([1, 1, 1, 2, 3])
-  _ = items.run([4, 5, 6, 7])
-  items = items.restored().0
+  var items = new_table(4, aging_period: 5)
+  _ = run(edit items, [1, 1, 1, 2, 3])
+  _ = run(edit items, [4, 5, 6, 7])
+  items = reload(items).0
   expect items.owner(0) == 1
-  _ = items.run([8])
+  _ = run(edit items, [8])
   expect items.owner(0) is none
 }
 
 test "a checkpoint keeps the order of the free rows" {
   var items = new_table(3)
-  _ = items.run([1, 1, 1, 2, 2, 2, 2, 2, 2, 2, 2, 3, 3, 3])
+  _ = run(edit items, [1, 1, 1, 2, 2, 2, 2, 2, 2, 2, 2, 3, 3, 3])
   for _ in 0..2 { items.age() }
-  items = items.restored().0
-  expect items.run([4, 4, 4, 5, 5, 5]).1 == [Reset { row: 2, id: 4 }, Reset { row: 0, id: 5 }]
+  items = reload(items).0
+  expect run(edit items, [4, 4, 4, 5, 5, 5]).1 == [Reset { row: 2, id: 4 }, Reset { row: 0, id: 5 }]
 }
 
 test "a checkpoint keeps who is challenged next" {
   var items = new_table(16)
-  for id in 0..16 { _ = items.see(u64(id), 3) }
-  expect items.see(100, 3) == []
-  items = items.restored().0
-  expect items.see(100, 1) == [Reset { row: 8, id: 100 }]
+  for id in 0..16 { _ = see(edit items, u64(id), 3) }
+  expect see(edit items, 100, 3) == []
+  items = reload(items).0
+  expect see(edit items, 100, 1) == [Reset { row: 8, id: 100 }]
 }
 
 test "open batches' resets are owed once, and their rows are held only on the original" {
@@ -64,23 +63,23 @@ test "open batches' resets are owed once, and their rows are held only on the or
   first = items.look_up([1, 1, 1])
   second = items.look_up([2, 2, 2, 1])
   both_open = items.save_checkpoint(10)
-  expect items.see(3, 4) == []
+  expect see(edit items, 3, 4) == []
   items.finish(take first)
   second_open = items.save_checkpoint(10)
   items.finish(take second)
 
   var (restored, owed) = Table.restore(both_open, 10)
   expect owed == [Reset { row: 0, id: 1 }, Reset { row: 1, id: 2 }]
-  expect restored.restored().1 == []
-  expect restored.see(3, 4) == [Reset { row: 1, id: 3 }]
-  expect restored.run([1]) == ([0], [])
+  expect reload(restored).1 == []
+  expect see(edit restored, 3, 4) == [Reset { row: 1, id: 3 }]
+  expect run(edit restored, [1]) == ([0], [])
   expect Table.restore(second_open, 10).1 == [Reset { row: 1, id: 2 }]
 }
 
 fn finish_on_restored_table() {
   var items = new_table(1)
   original = items.look_up([1, 1, 1])
-  var restored = items.restored().0 catch _ { panic("the checkpoint was refused") }
+  var restored = reload(items).0
   own = restored.look_up([1, 1, 1])
   restored.finish(take original)
   restored.finish(take own)
@@ -116,7 +115,7 @@ fn expect_damage_refused(saved: [u8], load: fn([u8]) fails LoadError) {
 
 test "a checkpoint is refused if it's damaged, or from another step" {
   var items = new_table(2)
-  _ = items.run([7, 7, 7, 8, 8])
+  _ = run(edit items, [7, 7, 7, 8, 8])
   saved = items.save_checkpoint(10)
   expect_damage_refused(saved, damaged => { _ = Table.restore(damaged, 10) })
   expect Table.restore(saved, 11) fails :wrong_step(10)
@@ -125,7 +124,7 @@ test "a checkpoint is refused if it's damaged, or from another step" {
 // 7 and 8 own rows 0 and 1, and rows 2 and 3 are free.
 fn honest_checkpoint() -> Checkpoint {
   var items = new_table(4)
-  _ = items.run([7, 7, 7, 8, 8, 8])
+  _ = run(edit items, [7, 7, 7, 8, 8, 8])
   items.checkpoint()
 }
 
@@ -197,7 +196,7 @@ test "a checkpoint with any byte forged is refused, or else trains soundly" {
     body[at] = u8(byte)
     var (items, owed) = restore_forged(body) catch :damaged { continue }
     expect owed.all(reset => items.private_row(reset.id) == reset.row)
-    _ = items.run([7, 8] + List.filled_by(200, n => u64(1000 + n / 10)))
+    _ = run(edit items, [7, 8] + List.filled_by(200, n => u64(1000 + n / 10)))
     for row in 0..items.row_count() {
       if items.owner(row) is some(id) { expect items.peek([id]) == [u32(row)] }
     }
@@ -210,7 +209,7 @@ test "a checkpoint with any byte forged is refused, or else trains soundly" {
 // Returns the serving maps from before and after the batch that admits 2 is finished.
 fn two_maps() -> (List<u8>, List<u8>) {
   var items = new_table(2)
-  _ = items.run([1, 1, 1])
+  _ = run(edit items, [1, 1, 1])
   batch = items.look_up([2, 2, 2, 1])
   while_open = items.save_serving_map(10)
   items.finish(take batch)
@@ -229,11 +228,10 @@ test "an identifier is served from its shared row while its reset is owed" {
 test "finishing a later batch doesn't settle an earlier one's reset" {
   var items = new_table(1)
   earlier = items.look_up([1, 1, 1])
-  expect items.run([1]) == ([0], [])
-  (map, checkpoint) = (items.save_serving_map(10), items.save_checkpoint(10))
+  expect run(edit items, [1]) == ([0], [])
+  expect map_of(items).peek([1]) == [items.shared_row(1)]
+  expect reload(items).1 == [Reset { row: 0, id: 1 }]
   items.finish(take earlier)
-  expect ServingMap.load(map, 10).peek([1]) == [items.shared_row(1)]
-  expect Table.restore(checkpoint, 10).1 == [Reset { row: 0, id: 1 }]
 }
 
 test "a serving map is refused if it's damaged, or from another step" {
@@ -244,7 +242,7 @@ test "a serving map is refused if it's damaged, or from another step" {
 
 test "neither form loads as the other" {
   var items = new_table(2)
-  _ = items.run([7, 7, 7, 8, 8])
+  _ = run(edit items, [7, 7, 7, 8, 8])
   expect ServingMap.load(items.save_checkpoint(10), 10) fails :wrong_form
   expect Table.restore(two_maps().0, 10) fails :wrong_form
 }
@@ -263,16 +261,17 @@ test "a checkpoint takes at most 40 bytes a row, even if every resident is seen 
 
 test "both forms show what was retired" {
   var items = new_table(3)
-  _ = items.run([1, 1, 1, 2, 2, 2, 3, 3, 3])
+  _ = run(edit items, [1, 1, 1, 2, 2, 2, 3, 3, 3])
   _ = items.retire([3, 99, 1, 3])
 
-  map = ServingMap.load(items.save_serving_map(10), 10)
+  map = map_of(items)
   expect map.owner(0) is none and map.owner(2) is none
   expect map.peek([1, 2, 3]) == [items.shared_row(1), 1, items.shared_row(3)]
 
-  var (restored, owed) = items.restored()
+  var (restored, owed) = reload(items)
   expect owed == []
-  expect restored.run([4, 4, 4, 5, 5, 5]).1 == [Reset { row: 0, id: 4 }, Reset { row: 2, id: 5 }]
+  expect run(edit restored, [4, 4, 4, 5, 5, 5]).1
+    == [Reset { row: 0, id: 4 }, Reset { row: 2, id: 5 }]
 }
 
 test "a resident that's retired while its reset is owed is restored with that reset and no count" {
@@ -284,5 +283,5 @@ test "a resident that's retired while its reset is owed is restored with that re
 
   var (restored, owed) = Table.restore(saved, 10)
   expect owed == [Reset { row: 0, id: 1 }]
-  expect restored.see(2, 3) == [Reset { row: 0, id: 2 }]
+  expect see(edit restored, 2, 3) == [Reset { row: 0, id: 2 }]
 }

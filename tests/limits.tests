@@ -1,16 +1,12 @@
 // The traffic that README.md warns of, and what it advises.
 import admission { Settings, Table }
 import random
+import ./tables { run }
 
 // Runs the log in batches of 256, and returns how many resets it gave.
 fn run_epoch(edit items: Table, log: [u64]) -> Int {
   var resets = 0
-  for ids in log.chunks(256) {
-    batch = items.look_up(ids)
-    resets += batch.resets.size
-    items.finish(take batch)
-  }
-
+  for ids in log.chunks(256) { resets += run(edit items, ids).1.size }
   resets
 }
 

@@ -1,7 +1,8 @@
 // A job that panics loses its batch. These tests follow README.md's way out of that.
-import admission { Batch, Freed, Reset, ServingMap, Settings, Table }
+import admission { Batch, Freed, Reset, Table }
 import sim
 import tasks
+import ./tables { map_of, new_table, reload }
 
 shared port Items = SharedTable {
   look_up,
@@ -20,7 +21,7 @@ const stale = 1_000_000
 type SharedTable { items: Table, weights: List<Int> }
 
 fn SharedTable.new(private_rows: Int) -> SharedTable {
-  items = Table(Settings { ..Settings(private_rows, 4), aging_period: none })
+  items = new_table(private_rows)
   SharedTable { items, weights: List.filled(items.row_count(), stale) }
 }
 
@@ -39,23 +40,16 @@ fn SharedTable.weight(self, row: u32) -> Int { @weights[row] }
 
 fn SharedTable.retire(edit self, ids: [u64]) -> List<Freed> { @items.retire(ids) }
 
-fn SharedTable.restored(self) -> (Table, List<Reset>) {
-  Table.restore(@items.save_checkpoint(10), 10) catch e { panic("{e}") }
-}
-
-fn SharedTable.owed(self) -> List<Reset> { @restored().1 }
+fn SharedTable.owed(self) -> List<Reset> { reload(@items).1 }
 
 // Saves, goes on with the restored table, and returns the owed resets.
 fn SharedTable.restart(edit self) -> List<Reset> {
-  (restored, owed) = @restored()
+  (restored, owed) = reload(@items)
   @items = restored
   owed
 }
 
-fn SharedTable.served_row(self, id: u64) -> u32 {
-  map = ServingMap.load(@items.save_serving_map(10), 10) catch e { panic("{e}") }
-  map.peek([id])[0]
-}
+fn SharedTable.served_row(self, id: u64) -> u32 { map_of(@items).peek([id])[0] }
 
 // Other jobs run while this one's batch is open. Returns its rows and resets.
 fn run_job(ids: [u64], panics: Bool = false) -> (List<u32>, List<Reset>) {

@@ -1,6 +1,7 @@
 // Compares the table with a plain version, which has no hashes and counts every identifier exactly.
-import admission { Batch, Freed, Reset, ServingMap, Settings, Table }
+import admission { Batch, Freed, Reset, Settings, Table }
 import random
+import ./tables { map_of }
 import ./traffic
 
 const id_count = 30
@@ -80,7 +81,7 @@ fn PlainTable.retire(edit self, ids: [u64]) -> List<Freed> {
 fn PlainTable.owed(self) -> List<Reset> { @open_resets.flat_map(resets => resets) }
 
 fn PlainTable.expect_served_by(self, items: Table) {
-  map = ServingMap.load(items.save_serving_map(10), 10) catch e { panic("{e}") }
+  map = map_of(items)
   served = @owners.map(owner => if @owed().any(reset => reset.id == owner) { none } else { owner })
   ids = List.filled_by(id_count, id => u64(id))
   expect map.row_count() == @owners.size + @settings.shared_rows

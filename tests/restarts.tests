@@ -1,6 +1,7 @@
 // Saves at random moments, with probation crowded and batches open.
-import admission { Batch, Reset, ServingMap, Table }
+import admission { Batch, Reset, Table }
 import random
+import ./tables { map_of, run }
 import ./traffic
 
 const id_count = 40
@@ -48,7 +49,7 @@ test "retiring a list is the same as retiring each identifier in it once, by its
   var together = Table(traffic.crowded_settings(edit rng))
   for step in traffic.steps(edit rng, id_count) {
     :look_up(ids) = step else continue
-    together.finish(together.look_up(ids))
+    _ = run(edit together, ids)
 
     var apart = copy together
     listed = List.filled_by(rng.below(12), _ => u64(rng.below(id_count)))
@@ -105,7 +106,7 @@ test "nobody trains on or is served another's weights, however far the trainer l
       }
     }
 
-    map = ServingMap.load(items.save_serving_map(10), 10) catch e { panic("{e}") }
+    map = map_of(items)
     weights.expect_own(everyone, map.peek(everyone))
   }
 

@@ -1,6 +1,7 @@
 // Every later version has to load the files in samples/, so never rewrite them. A new format gets
 // new samples beside them.
 import admission { Reset, ServingMap, Settings, Table }
+import ./tables { run }
 
 const checkpoint_1: [u8] = embed "samples/version_1.checkpoint"
 const map_1: [u8] = embed "samples/version_1.map"
@@ -26,10 +27,10 @@ fn save_samples() -> (List<u8>, List<u8>) {
     + sightings([1, 2, 3], 4)
     + sightings([0, 4, 5, 6], 64)
     + sightings([7, 8], 4)
-  items.finish(items.look_up(residents + sightings([9], 4)))
+  _ = run(edit items, residents + sightings([9], 4))
   for _ in 0..3 { items.age() }
   crowd = sightings(List.filled_by(12, n => u64(100 + n)), 3)
-  items.finish(items.look_up(sightings([u64.max_value()], 70_000) + crowd))
+  _ = run(edit items, sightings([u64.max_value()], 70_000) + crowd)
 
   first = items.look_up(sightings([20], 20))
   second = items.look_up(sightings([21], 20))
@@ -51,9 +52,9 @@ test "a checkpoint of version 1 restores, and trains on" {
   expect List.filled_by(10, row => items.owner(row))
     == [u64.max_value(), none, none, none, 0, 4, 5, 6, 21, 20]
 
-  batch = items.look_up(sightings(List.filled_by(12, n => u64(100 + n)), 2) + sightings([30], 30))
-  expect batch.resets.map(reset => (reset.row, reset.id)) == [(3, 101), (2, 106), (1, 107), (6, 30)]
-  items.finish(take batch)
+  ids = sightings(List.filled_by(12, n => u64(100 + n)), 2) + sightings([30], 30)
+  (_, resets) = run(edit items, ids)
+  expect resets.map(reset => (reset.row, reset.id)) == [(3, 101), (2, 106), (1, 107), (6, 30)]
 }
 
 test "a serving map of version 1 loads" {

@@ -2,6 +2,7 @@
 // steps is seldom long enough to fill a table and then drain it.
 import admission { Batch, Reset, Settings, Table }
 import random
+import ./tables { reload }
 
 // `finish` holds a position among the open batches. `restart` saves a checkpoint, and goes on from
 // it with no batch open.
@@ -53,7 +54,7 @@ fn draw_ids(edit rng: random.Rng, size: Size, id_count: Int, time: Int) -> List<
 
 // Replaces the table with what its checkpoint restores, and returns the owed resets.
 pub fn restart(edit items: Table, edit open: List<Batch>) -> List<Reset> {
-  (restored, owed) = Table.restore(items.save_checkpoint(10), 10) catch e { panic("{e}") }
+  (restored, owed) = reload(items)
   while open.pop() is some(batch) { items.finish(take batch) }
   items = restored
   owed

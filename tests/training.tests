@@ -1,6 +1,7 @@
 // Follows a trainer's weights, to see that nobody is given another's.
-import admission { Batch, Freed, Reset, ServingMap, Settings, Table }
+import admission { Batch, Freed, Reset, Settings, Table }
 import random
+import ./tables { map_of, new_table, reload }
 import ./traffic
 
 const id_count = 40
@@ -43,7 +44,7 @@ fn Model.expect_own(self, settings: Settings, ids: [u64], rows: [u32]) {
 }
 
 fn start(private_rows: Int) -> (Table, Model) {
-  items = Table(Settings { ..Settings(private_rows, 4), aging_period: none })
+  items = new_table(private_rows)
   (items, Model { weights: List.filled(items.row_count(), []) })
 }
 
@@ -55,10 +56,10 @@ test "a row is reset for its new owner, even if training fails before it does an
   }) fails Diverged {}
 
   resets = [Reset { row: 0, id: 1 }, Reset { row: 0, id: 2 }]
-  expect ServingMap.load(items.save_serving_map(10), 10).peek([2]) == [0]
+  expect map_of(items).peek([2]) == [0]
   expect model.weights[0] == []
   expect model.applied == resets
-  expect Table.restore(items.save_checkpoint(10), 10).1 == []
+  expect reload(items).1 == []
 
   model.run(edit items, [2, 2, 2, 2])
   expect model.weights[0] == [2, 2, 2, 2] and model.applied == resets
@@ -87,7 +88,7 @@ test "with_batch applies only its own resets" {
 
   expect model.watch(edit items, [1, 2, 2, 2]) == [([Reset { row: 1, id: 2 }], [0, 1, 1, 1])]
   expect model.applied == [Reset { row: 1, id: 2 }]
-  (_, owed) = Table.restore(items.save_checkpoint(10), 10) catch e { panic("{e}") }
+  (_, owed) = reload(items)
   expect owed == [Reset { row: 0, id: 1 }]
   expect items.retire([1, 2]) == [Freed { row: 1, id: 2 }]
   items.finish(take earlier)
@@ -129,13 +130,13 @@ test "wherever training fails, nobody trains on, is served or archives another's
         for freed in items.retire(ids) { model.expect_own(settings, [freed.id], [freed.row]) }
       }
       :restart => {
-        (restored, owed) = Table.restore(items.save_checkpoint(10), 10)
+        (restored, owed) = reload(items)
         expect owed == []
         items = restored
       }
     }
 
-    map = ServingMap.load(items.save_serving_map(10), 10)
+    map = map_of(items)
     model.expect_own(settings, everyone, map.peek(everyone))
   }
 }

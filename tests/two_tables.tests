@@ -3,6 +3,7 @@ import admission { Reset, Settings, Table }
 import runtime
 import sim
 import tasks
+import ./tables { run }
 
 type Other = separate | twin | copied
 
@@ -23,21 +24,13 @@ test "a table refuses another's batch, even if the two have had the same calls" 
   expect runtime.last_stop() is some(stop) and stop.message.contains("the table that it came from")
 }
 
-// Runs a whole batch, and returns its resets.
-fn run(edit items: Table, ids: [u64]) -> List<Reset> {
-  batch = items.look_up(ids)
-  resets = batch.resets
-  items.finish(take batch)
-  resets
-}
-
 test "finishing a batch on a copy of its table releases its rows only there" {
   var items = Table(Settings(1, 1))
   batch = items.look_up([1, 1, 1])
   var snapshot = copy items
   snapshot.finish(take batch)
-  expect run(edit snapshot, [2, 2, 2, 2]) == [Reset { row: 0, id: 2 }]
-  expect run(edit items, [2, 2, 2, 2]) == []
+  expect run(edit snapshot, [2, 2, 2, 2]).1 == [Reset { row: 0, id: 2 }]
+  expect run(edit items, [2, 2, 2, 2]).1 == []
 }
 
 test "a copy that's made while a batch is open goes on reclaiming the other rows" {
@@ -45,6 +38,6 @@ test "a copy that's made while a batch is open goes on reclaiming the other rows
   batch = items.look_up([1, 1, 1])
   var snapshot = copy items
   items.finish(take batch)
-  expect run(edit snapshot, [2, 2, 2]) == [Reset { row: 1, id: 2 }]
-  expect run(edit snapshot, [3, 3, 3, 3]) == [Reset { row: 1, id: 3 }]
+  expect run(edit snapshot, [2, 2, 2]).1 == [Reset { row: 1, id: 2 }]
+  expect run(edit snapshot, [3, 3, 3, 3]).1 == [Reset { row: 1, id: 3 }]
 }
