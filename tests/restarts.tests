@@ -1,8 +1,9 @@
 // Saves at random moments, with probation crowded and batches open.
-import admission { Batch, Reset, Table }
+import admission { Batch, Table }
 import random
 import ./tables { map_of, run }
 import ./traffic
+import ./weights { Weights }
 
 const id_count = 40
 
@@ -59,19 +60,6 @@ test "retiring a list is the same as retiring each identifier in it once, by its
   }
 }
 
-// Says whose weights each private row holds, going only by the resets that were applied.
-data Weights { trained_for: List<u64?> }
-
-fn Weights.apply(edit self, resets: [Reset]) {
-  for reset in resets { @trained_for[reset.row] = reset.id }
-}
-
-fn Weights.expect_own(self, ids: [u64], rows: [u32]) {
-  for at, row in rows {
-    expect row >= @trained_for.size or @trained_for[row] == ids[at]
-  }
-}
-
 // This trainer takes its batches in order, and applies their resets at the last possible moment.
 test "nobody trains on or is served another's weights, however far the trainer looks ahead" (
   seed: u64,
@@ -80,7 +68,7 @@ test "nobody trains on or is served another's weights, however far the trainer l
   var items = Table(traffic.crowded_settings(edit rng))
   var open = List<Batch>()
   var open_ids = List<List<u64>>()
-  var weights = Weights { trained_for: List.filled(items.settings.private_rows, none) }
+  var weights = Weights(items)
   everyone = List.filled_by(id_count, id => u64(id))
   for step in traffic.steps(edit rng, id_count) {
     match step {

@@ -3,14 +3,15 @@
 import admission { Batch, Settings, Table }
 import random
 import ./traffic
+import ./weights { Weights }
 
 const id_count = 40
 
 data Lookup { ids: List<u64>, rows: List<u32> }
 
+// This trainer applies a batch's resets as soon as it has looked it up.
 data Trainer {
-  // Says whose weights each private row holds, going only by the resets.
-  trained_for: Map<u32, u64> = Map(),
+  weights: Weights,
   // Counts each identifier's sightings since it was last admitted or retired, without aging.
   sightings: Map<u64, Int> = Map(),
   unfinished: List<Lookup> = [],
@@ -23,7 +24,7 @@ fn Trainer.receive(edit self, ids: [u64], batch: Batch, settings: Settings) {
     expect batch.rows.has(reset.row)
     expect @unfinished.all(lookup => not lookup.rows.has(reset.row))
     expect (@sightings.swap_remove(reset.id) else 0) >= settings.admit_count
-    @trained_for[reset.row] = reset.id
+    @weights.reset_row(reset)
   }
 
   var first_rows = Map<u64, u32>()
@@ -50,11 +51,10 @@ fn Trainer.retire(edit self, edit items: Table, ids: [u64]) {
 
 fn Trainer.expect_own_weights(self, items: Table) {
   for lookup in @unfinished {
+    @weights.expect_own(lookup.ids, lookup.rows)
     for at, row in lookup.rows {
       expect row < items.row_count()
-      if row < items.settings.private_rows {
-        expect @trained_for.get(row) == lookup.ids[at] and items.owner(row) == lookup.ids[at]
-      }
+      if row < items.settings.private_rows { expect items.owner(row) == lookup.ids[at] }
     }
   }
 }
@@ -75,7 +75,7 @@ test "overlapping batches never disturb each other's weights" (seed: u64) {
     aging_period: 1 + rng.below(300),
   }
 
-  var items = Table(settings), trainer = Trainer {}, open = List<Batch>()
+  var items = Table(settings), trainer = Trainer { weights: Weights(items) }, open = List<Batch>()
   for step in traffic.steps(edit rng, id_count) {
     match step {
       :look_up(ids) => {
