@@ -130,22 +130,6 @@ test "an open batch holds only its own rows" {
   items.finish(take held)
 }
 
-data Diverged {}
-
-fn record_reset(edit applied: List<Reset>, reset: Reset) { applied.push(reset) }
-
-fn diverge(edit _applied: List<Reset>, _batch: Batch) { fail Diverged {} }
-
-test "with_batch finishes its batch, whether or not training fails" {
-  var items = new_table(1), applied = List<Reset>()
-  items.with_batch([1, 1, 1], edit applied, record_reset, (_, batch) => {
-    expect batch.rows == [0, 0, 0]
-  })
-
-  expect items.with_batch([1], edit applied, record_reset, diverge) fails Diverged {}
-  expect see(edit items, 2, 5) == [Reset { row: 0, id: 2 }]
-}
-
 test "aging frees an unused row, and its next owner is told to reset it" {
   var items = new_table(1)
   _ = see(edit items, 1, 3)

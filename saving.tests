@@ -1,6 +1,3 @@
-import runtime
-import sim
-import tasks
 import ./tests/tables { map_of, new_table, reload, run, see }
 
 test "a checkpoint keeps the settings, the owners and the newcomers' counts" {
@@ -74,21 +71,6 @@ test "open batches' resets are owed once, and their rows are held only on the or
   expect see(edit restored, 3, 4) == [Reset { row: 1, id: 3 }]
   expect run(edit restored, [1]) == ([0], [])
   expect Table.restore(second_open, 10).1 == [Reset { row: 1, id: 2 }]
-}
-
-fn finish_on_restored_table() {
-  var items = new_table(1)
-  original = items.look_up([1, 1, 1])
-  var restored = reload(items).0
-  own = restored.look_up([1, 1, 1])
-  restored.finish(take original)
-  restored.finish(take own)
-}
-
-test "a restored table treats the original's batches as another table's" {
-  sim.allow_panics(1)
-  expect tasks.isolated(() => finish_on_restored_table()) fails tasks.StopReport { .. }
-  expect runtime.last_stop() is some(stop) and stop.message.contains("the table that it came from")
 }
 
 // Tries every shorter beginning, every change of one byte, and every extra byte.

@@ -1,13 +1,11 @@
 // Trains through `with_batch`, which applies a batch's resets just before its training starts.
-import admission { Freed, Reset, Table }
+import admission { Batch, Freed, Reset, Table }
 import random
-import ./tables { map_of, new_table, reload }
+import ./tables { map_of, new_table, reload, see }
 import ./traffic
 import ./weights { Weights }
 
 const id_count = 40
-
-data Diverged {}
 
 fn train(edit items: Table, edit weights: Weights, ids: [u64]) {
   items.with_batch(ids, edit weights, Weights.reset_row, (edit trained, batch) => {
@@ -25,17 +23,29 @@ fn watch(edit items: Table, edit weights: Weights, ids: [u64]) -> List<(List<Res
   calls
 }
 
+data Diverged {}
+
+fn diverge(edit _weights: Weights, _batch: Batch) { fail Diverged {} }
+
 fn start(private_rows: Int) -> (Table, Weights) {
   items = new_table(private_rows)
   (items, Weights(items))
 }
 
+test "with_batch finishes its batch, whether or not training fails" {
+  var (items, weights) = start(1)
+  items.with_batch([1, 1, 1], edit weights, Weights.reset_row, (_, batch) => {
+    expect batch.rows == [0, 0, 0]
+  })
+
+  expect items.with_batch([1], edit weights, Weights.reset_row, diverge) fails Diverged {}
+  expect see(edit items, 2, 5) == [Reset { row: 0, id: 2 }]
+}
+
 test "a row is reset for its new owner, even if training fails before it does anything" {
   var (items, weights) = start(1)
   train(edit items, edit weights, [1, 1, 1])
-  expect items.with_batch([2, 2, 2, 2], edit weights, Weights.reset_row, (_, _) => {
-    fail Diverged {}
-  }) fails Diverged {}
+  expect items.with_batch([2, 2, 2, 2], edit weights, Weights.reset_row, diverge) fails Diverged {}
 
   resets = [Reset { row: 0, id: 1 }, Reset { row: 0, id: 2 }]
   expect map_of(items).peek([2]) == [0]

@@ -3,7 +3,13 @@ import admission { Reset, Settings, Table }
 import runtime
 import sim
 import tasks
-import ./tables { run }
+import ./tables { new_table, reload, run }
+
+fn expect_wrong_table(job: fn()) {
+  sim.allow_panics(1)
+  expect tasks.isolated(() => job()) fails tasks.StopReport { .. }
+  expect runtime.last_stop() is some(stop) and stop.message.contains("the table that it came from")
+}
 
 type Other = separate | twin | copied
 
@@ -19,9 +25,18 @@ fn swap_batches(other: Other) {
 
 test "a table refuses another's batch, even if the two have had the same calls" {
   other = each(Other.all)
-  sim.allow_panics(1)
-  expect tasks.isolated(() => swap_batches(other)) fails tasks.StopReport { .. }
-  expect runtime.last_stop() is some(stop) and stop.message.contains("the table that it came from")
+  expect_wrong_table(() => swap_batches(other))
+}
+
+test "a restored table treats the original's batches as another table's" {
+  expect_wrong_table(() => {
+    var items = new_table(1)
+    original = items.look_up([1, 1, 1])
+    var restored = reload(items).0
+    own = restored.look_up([1, 1, 1])
+    restored.finish(take original)
+    restored.finish(take own)
+  })
 }
 
 test "finishing a batch on a copy of its table releases its rows only there" {
