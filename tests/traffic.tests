@@ -15,7 +15,7 @@ pub fn crowded_settings(edit rng: random.Rng) -> Settings {
     admit_count: u16(1 + rng.below(4)),
     probation_slots: 1 + rng.below(24),
     aging_period: if rng.chance(0.8) { 1 + rng.below(300) } else { none },
-    seed: u64(rng.below(Int.max_value())) * 2,
+    seed: rng.next(),
   }
 }
 
