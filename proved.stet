@@ -3,6 +3,39 @@
 // its rows.
 import ./admission { Batch, Freed, Reset, ServingMap, Table }
 
+// What the proofs share. `trained_for` always says whose weights each private row has.
+
+// Whose weights each row has, once these resets are applied.
+spec fn after_resets(trained_for: [u64?], resets: [Reset]) -> [u64?] {
+  claim result.size == trained_for.size
+  claim every row, id in result {
+    if resets.any(reset => reset.row == row) {
+      any reset in resets { reset.row == row and reset.id == id }
+    } else {
+      id == trained_for[row]
+    }
+  }
+
+  last = resets.last() else return trained_for
+  earlier = after_resets(trained_for, resets[..resets.size - 1])
+  if last.row < earlier.size { earlier.with_item_at(last.row, last.id) } else { earlier }
+}
+
+// Whether each resident's row has its own weights, with no reset left to apply.
+spec fn has_owners_weights(items: Table, trained_for: [u64?]) -> Bool {
+  trained_for.size == items.settings.private_rows
+    and every row, id in trained_for { items.owner(row) is none or items.owner(row) == id }
+}
+
+fn record_reset(edit applied: List<Reset>, reset: Reset) { applied.push(reset) }
+
+// The resets that had been applied when training started, and the batch that it was given.
+pub data TrainingStart { applied: List<Reset>, resets: List<Reset>, rows: List<u32> }
+
+pub data Diverged {}
+
+// Overlapping batches
+
 // Holds one batch open while an earlier and a later one finish, anyone is retired and the table
 // ages, and then looks up another. The table may be in any state, with any other batches open.
 pub fn open_batch_is_undisturbed(
@@ -53,32 +86,7 @@ pub fn weights_fit_after_looking_ahead(
   items.look_up(ids)
 }
 
-// Whose weights each row has, once these resets are applied.
-spec fn after_resets(trained_for: [u64?], resets: [Reset]) -> [u64?] {
-  claim result.size == trained_for.size
-  claim every row, id in result {
-    if resets.any(reset => reset.row == row) {
-      any reset in resets { reset.row == row and reset.id == id }
-    } else {
-      id == trained_for[row]
-    }
-  }
-
-  last = resets.last() else return trained_for
-  earlier = after_resets(trained_for, resets[..resets.size - 1])
-  if last.row < earlier.size { earlier.with_item_at(last.row, last.id) } else { earlier }
-}
-
-// Whether each resident's row has its own weights, with no reset left to apply.
-spec fn has_owners_weights(items: Table, trained_for: [u64?]) -> Bool {
-  trained_for.size == items.settings.private_rows
-    and every row, id in trained_for { items.owner(row) is none or items.owner(row) == id }
-}
-
-fn record_reset(edit applied: List<Reset>, reset: Reset) { applied.push(reset) }
-
-// The resets that had been applied when training started, and the batch that it was given.
-pub data TrainingStart { applied: List<Reset>, resets: List<Reset>, rows: List<u32> }
+// Training in one go
 
 pub fn training_starts_on_the_right_weights(
   edit items: Table,
@@ -100,8 +108,6 @@ pub fn training_starts_on_the_right_weights(
 
   seen
 }
-
-pub data Diverged {}
 
 // The weights may be trained on, saved, served and archived afterward, even if training fails.
 pub fn weights_fit_however_training_ends(
@@ -128,19 +134,7 @@ pub fn weights_fit_however_training_ends(
   })
 }
 
-// A row that's returned holds its former owner's weights, so nobody archives another's. The
-// trainer may still save its weights afterward.
-pub fn retiring_returns_the_owners_weights(
-  edit items: Table,
-  trained_for: [u64?],
-  ids: [u64],
-) -> List<Freed> {
-  claim if (old items).fits_weights(trained_for) {
-    items.fits_weights(trained_for) and every freed in result { trained_for[freed.row] == freed.id }
-  }
-
-  items.retire(ids)
-}
+// Serving and resuming
 
 pub proof fn nobody_is_served_anothers_weights(
   items: Table,
@@ -157,22 +151,8 @@ pub proof fn nobody_is_served_anothers_weights(
   admission.a_serving_map_loads(items, step)
 }
 
-// Each resident's row has its own weights, or else is reset for it.
-pub proof fn nobody_resumes_on_anothers_weights(items: Table, trained_for: [u64?], step: u64) {
-  require items.fits_weights(trained_for), items.has_real_counts()
-
-  claim if Table.restore(items.save_checkpoint(step), step) returns (restored, owed) {
-    every row, id in trained_for {
-      if restored.owner(row) is some(owner) and id != owner {
-        any reset in owed { reset.row == row and reset.id == owner }
-      }
-    }
-  }
-
-  admission.a_checkpoint_restores(items, step)
-}
-
-// Once the owed resets are applied, each resident's row has its own weights.
+// Once the owed resets are applied, each resident's row has its own weights, so nobody resumes on
+// another's.
 pub proof fn owed_resets_are_enough(items: Table, trained_for: [u64?], step: u64) {
   require items.fits_weights(trained_for), items.has_real_counts()
 
@@ -181,6 +161,22 @@ pub proof fn owed_resets_are_enough(items: Table, trained_for: [u64?], step: u64
   }
 
   admission.a_checkpoint_restores(items, step)
+}
+
+// Retiring
+
+// A row that's returned holds its former owner's weights, so nobody archives another's. The
+// trainer may still save its weights afterward.
+pub fn retiring_returns_the_owners_weights(
+  edit items: Table,
+  trained_for: [u64?],
+  ids: [u64],
+) -> List<Freed> {
+  claim if (old items).fits_weights(trained_for) {
+    items.fits_weights(trained_for) and every freed in result { trained_for[freed.row] == freed.id }
+  }
+
+  items.retire(ids)
 }
 
 // Returns the owed resets, and the rows that the restored table then gives up for archiving.

@@ -192,11 +192,6 @@ pub fn PrivateRows.age(edit self, batches: OpenBatches) -> List<Freed> {
     @residents[row] == aged(before, batches.is_in_use(row))
   }
 
-  // A row that's in use keeps its owner, however low its count is.
-  claim every row, before in old @residents {
-    if before is some(resident) and batches.is_in_use(row) { @is_owned_by(row, resident.id) }
-  }
-
   // It returns each row that it freed, once, with the owner that it had.
   claim every entry in result {
     (old self).is_owned_by(entry.row, entry.id) and @resident(entry.row) is none
@@ -223,6 +218,7 @@ pub fn PrivateRows.age(edit self, batches: OpenBatches) -> List<Freed> {
   freed
 }
 
+// A row that's in use keeps its owner, however low its count is.
 spec fn aged(before: Resident?, is_in_use: Bool) -> Resident? {
   resident = try before
   if resident.count < 2 and not is_in_use { return none }
