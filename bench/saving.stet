@@ -4,6 +4,7 @@ import admission { ServingMap, Settings, Table }
 import crc
 import io
 import random
+import /test/checks { ensure, timed }
 
 const private_rows = 1_000_000
 const batch_size = 4096
@@ -11,19 +12,6 @@ const step: u64 = 10
 
 // That's over 40 million sightings, and so more than an aging period.
 const batch_count = 10_000
-
-// The aim is "about a second".
-const time_limit = 2s
-
-fn ensure(holds: Bool, rule: Str) {
-  if not holds { panic("expected that {rule}") }
-}
-
-fn check_time(job: Literal, start: MonotonicTime) {
-  elapsed = Clock.monotonic() - start
-  Log.line("{job} took {elapsed}")
-  ensure(elapsed <= time_limit, "it takes about a second at most")
-}
 
 // Two in five sightings are of the top million items, and the rest crowd probation. The
 // identifiers use all 64 bits, since small ones are saved in fewer bytes.
@@ -75,12 +63,8 @@ fn save() -> Table {
   _ = train(edit items, seed: 1)
   ensure(items.resident_count() == private_rows, "the table is full")
 
-  var start = Clock.monotonic()
-  checkpoint = items.save_checkpoint(step)
-  check_time("saving the checkpoint", start)
-  start = Clock.monotonic()
-  map = items.save_serving_map(step)
-  check_time("saving the map", start)
+  checkpoint = timed("saving the checkpoint", () => items.save_checkpoint(step))
+  map = timed("saving the map", () => items.save_serving_map(step))
 
   Log.line("they take {checkpoint.size} and {map.size} bytes")
   ensure(checkpoint.size <= 40_000_000 and map.size <= 13_000_000, "they keep to their sizes")
@@ -94,12 +78,8 @@ fn load() -> Table {
   checkpoint = io.read("items.checkpoint")
   saved_map = io.read("items.map")
 
-  var start = Clock.monotonic()
-  (items, owed) = Table.restore(checkpoint, step)
-  check_time("loading the checkpoint", start)
-  start = Clock.monotonic()
-  map = ServingMap.load(saved_map, step)
-  check_time("loading the map", start)
+  (items, owed) = timed("loading the checkpoint", () => Table.restore(checkpoint, step))
+  map = timed("loading the map", () => ServingMap.load(saved_map, step))
 
   ensure(owed.is_empty(), "no reset is owed")
   serve(ids => map.peek(ids))

@@ -1,12 +1,9 @@
 // Fills a table of a million private rows, displaces its residents and drains it, in batches of
 // millions.
 import admission { Batch, Settings, Table }
+import ./checks { ensure }
 
 const private_rows = 1_000_000
-
-fn ensure(holds: Bool, rule: Str) {
-  if not holds { panic("expected that {rule}") }
-}
 
 // Returns a million identifiers that no other wave has, each one `times` times.
 fn wave(number: Size, times: Size) -> List<u64> {

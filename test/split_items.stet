@@ -1,25 +1,10 @@
 // Times a million items that were dealt to one trainer by their shared row in a small table, which
 // has the same seed as the trainer's.
 import admission { Freed, ServingMap, Settings, Table }
+import ./checks { ensure, timed }
 
 const private_rows = 1_000_000
 const step: u64 = 10
-
-// The aim is "about a second".
-const time_limit = 2s
-
-fn ensure(holds: Bool, rule: Str) {
-  if not holds { panic("expected that {rule}") }
-}
-
-fn timed<T, E>(job: Literal, work: fn() -> T fails E) -> T fails E {
-  start = Clock.monotonic()
-  outcome = work()
-  elapsed = Clock.monotonic() - start
-  Log.line("  {job} took {elapsed}")
-  ensure(elapsed <= time_limit, "it takes about a second at most")
-  outcome
-}
 
 // Returns the first million identifiers in one part. The parts are numbered from 1, as the small
 // table's shared rows are.
