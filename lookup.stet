@@ -68,6 +68,8 @@ simd fn Table.count_newcomers(edit self, newcomers: [u64]) -> List<Reset> {
     }
 
     if hashes.get(at + prefetch_distance) is some(later) { @probation.prefetch(later) }
+
+    // These all began without a row, so until one is admitted, there's no need to search the index.
     if not resets.is_empty() and @private_row(id) is some(row) {
       @private_rows.record([row])
     } else if @probation.record(hashes[at]) >= @settings.admit_count and @admit(id) is some(row) {
