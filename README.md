@@ -117,6 +117,14 @@ Both forms hold the seed and the residents' identifiers in the clear. Their chec
 
 **Split items among trainers under a seed that none of their tables has.** If you split them four ways by `shared_row` in a small table with the same seed, each trainer's items reach just a quarter of its shared rows, such as 250 of 1,000. They also reach just a quarter of its probation, so it's crowded four times as soon, and until then newcomers share a count about four times as often. With 4,000 slots, three passes over 2,000 such items admitted 178, and 1,947 if they were split under another seed. More parts make both limits worse. They can't be lifted, since saved weights and checkpoints depend on where each item falls.
 
+**Only the step ties saved bytes to their weights.** Another table's bytes load if the step is the same, and two saves at one step can't be told apart.
+
+**Restoring can wipe some training.** It owes an open batch's reset even if you had applied it, and a finished batch has trained that row since.
+
+**Finishing is slow with tens of thousands of batches open.**
+
+**A frequent item can wait while a row is free,** if probation is crowded or full of stale counts. A free row goes to the first newcomer to earn it, and not to the strongest.
+
 ## Speed
 With the defaults, a table takes about 62 bytes for each private row, and up to 4 for each identifier and each reset in an open batch. bench/main.stet sends 300 million sightings of four billion items to a million rows, in batches of 4,096. On one core of a shared Xeon looking up and finishing took 25 to 40 ns an identifier, and up to 20 ms for a batch that aged the table. Build it as you would the demo.
 
@@ -155,7 +163,7 @@ These hold for any settings and any order of calls, for each call that returns. 
 - That a stronger newcomer does displace a resident, which one it displaces, and which free row is given out.
 - That listing an identifier twice saves the same bytes as listing it once, and how long retiring takes.
 - That identifiers are spread evenly over the shared rows, that those with one shared row are as fast as any others, and that the hash stays the same.
-- The examples and the remedies under Limits.
+- The examples and the remedies for sorted logs, caught panics and split items.
 - That a restored table goes on to give the same answers as the original. Its index from identifiers to rows is rebuilt, and it isn't proved that the index's layout never affects an admission.
 - That a trainer which applies each batch's resets before finishing it always has weights that it may save.
 - That every run saves the same bytes, and that today's still load. tests/samples/ has one of each form.
