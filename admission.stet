@@ -9,7 +9,7 @@ pub module
 part lookup, saving, specs, proofs/lookup
 
 import bytes { Bytes }
-import ./proofs/lists { filter_by_position, filter_keeps_prefix }
+import ./proofs/lists { filter_by_position }
 import ./src/envelope
 import ./src/hashing { Hash }
 import ./src/layout { max_rows }

@@ -8,9 +8,3 @@ pub proof fn filter_by_position(ids: [u64], is_kept: fn(u64) -> Bool, size: Int)
 
   if size > 0 { filter_by_position(ids, is_kept, size - 1) }
 }
-
-// What's kept of the first few items comes first in what's kept of them all.
-pub proof fn filter_keeps_prefix(ids: [u64], is_kept: fn(u64) -> Bool, size: Int) {
-  require 0 <= size <= ids.size
-  claim ids.filter(is_kept) == ids[..size].filter(is_kept) + ids[size..].filter(is_kept)
-}

@@ -110,11 +110,6 @@ proof fn opening_counts_the_residents(before: Table, opened: Table, ids: [u64], 
   claim positions.map(at => ids[at]) == before.newcomers_in(ids)
 
   rows_follow_owners(before, rows, ids)
-  prove every row in 0..before.settings.private_rows {
-    if before.owner(row) is some(id) {
-      rows.count(seen => seen == row) == ids.count(seen => seen == id)
-    }
-  }
 
   prove positions == range_list(0, ids.size).filter(at => before.is_newcomer(ids[at]))
   filter_by_position(ids, id => before.is_newcomer(id), ids.size)
@@ -141,11 +136,10 @@ proof fn admissions_were_earned(
     gives_out_spare_rows(before, after, ids, resets)
   }
 
+  // The newcomers in the batch's first few sightings come first among all of its newcomers.
   prove every end in 0..=ids.size {
     earlier = before.newcomers_in(ids[..end])
     earlier.size <= sighted.size and earlier == sighted[..earlier.size]
-  } by {
-    filter_keeps_prefix(ids, id => before.is_newcomer(id), end)
   }
 }
 
