@@ -32,8 +32,8 @@ items.with_batch(
   [42, 7, 42, 42],
   edit weights,
   reset_row: (edit w, reset) => { w[reset.row] = 0.0 },
-  train: (edit w, batch) => {
-    for row in batch.rows { w[row] += 0.1 }
+  train: (edit w, open_batch) => {
+    for row in open_batch.rows { w[row] += 0.1 }
   },
 )
 ```
